@@ -1,0 +1,30 @@
+// goodwill PLAN
+//
+// Reads a plan and prints a report. This is the only module that uses files or streams.
+import cli
+import io
+import system
+import ./plan as plans
+
+// Compares appeal calendars by ten years of income and by the supporters they wear out.
+data Options {
+  plan: cli.File,  // a JSON file of donor groups, rates, costs and calendars
+}
+
+Options is cli.Cli { plan as "PLAN" }
+
+fn report_error(exit_code: u8, message: Str) -> u8 {
+  io.report(exit_code, "goodwill: {system.unquoted_line(message)}")
+}
+
+fn main() -> u8 {
+  options = cli.read<Options>("goodwill") catch e { return cli.report(e) }
+  source = io.read(options.plan.path()) catch e { return report_error(2, "{e}") }
+  plan = plans.read(source) catch e { return report_error(1, "{options.plan.text()}: {e.message}") }
+  output = "{plan.supporters().with_commas()} supporters, {plan.calendars.size} calendars\n"
+  io.with_stdout(print => print(output)) catch e {
+    return report_error(3, "the output is incomplete: {e.text()}")
+  }
+
+  0
+}

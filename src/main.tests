@@ -1,0 +1,41 @@
+// These tests run the real main on a simulated machine.
+import server/scenarios { CommandResult, run_command, start_command, write_file }
+
+const example: [u8] = embed "../examples/river-trust.json"
+
+fn with_tool(scene: fn()) {
+  scenarios.run(main, autostart: false, () => {
+    write_file("example.json", example)
+    scene()
+  })
+}
+
+test "a plan is summed up" with scenarios {
+  with_tool(() => {
+    expect run_command("example.json")
+      == CommandResult { stdout: "10,000 supporters, 3 calendars\n" }
+  })
+}
+
+test "a bad plan exits with 1, and a bad command line with 2" with scenarios {
+  with_tool(() => {
+    write_file("bad.json", example.replace("[12]", "[13]"))
+    expect run_command("bad.json") == CommandResult {
+      exit_code: 1,
+      stderr: "goodwill: bad.json: \"calendars[2].mailings[0].months[0]\": must be 1 to 12\n",
+    }
+
+    expect run_command("x")
+      == CommandResult { exit_code: 2, stderr: "goodwill: \"x\": no such file or folder\n" }
+    expect run_command("").exit_code == 2
+    expect run_command("--help").stdout.contains("usage")
+  })
+}
+
+test "a reader that goes away ends the tool with 141" with scenarios {
+  with_tool(() => {
+    process = start_command("example.json")
+    process.close_output()
+    expect process.wait_for_exit(1m) == 141
+  })
+}

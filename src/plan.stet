@@ -1,0 +1,109 @@
+// What the fundraisers supply: donor groups, assumptions, costs and the calendars to compare.
+import json { Json }
+
+pub type Money = Decimal(2)
+
+// The limits on amounts and on supporters keep every total exact in 64 bits.
+pub type Amount = Money where 0 <= it <= 10_000_000
+const max_supporters = 10_000_000
+pub type Headcount = Int where 1 <= it <= max_supporters
+
+pub type Rate = F64 where 0.0 <= it <= 1.0, "must be from 0 to 1, so write 5% as 0.05"
+pub type Cap = Int where 0 <= it
+pub type MonthOfYear = Int where 1 <= it <= 12
+pub type MonthCount = Int where 1 <= it
+pub type Name = Text where is_printable(it), "can't be blank or hold control characters"
+
+fn is_printable(name: Str) -> Bool {
+  not name.is_blank() and not name.char_list().any(c => c.is_unsafe_to_print())
+}
+
+pub type GivingState = one_time | monthly | payment_failed | lapsed
+pub type MailingKind = appeal | monthly_ask | thank_you
+
+pub data Group {
+  name: Name,
+  supporters: Headcount,
+  starts_as: GivingState = :one_time,
+  gift: Amount,
+  monthly_gift: Amount,
+  response: Rate,          // the chance that an appeal brings a gift
+  lapsed_response: Rate,   // the same, from someone who has lapsed
+  monthly_response: Rate,  // the chance that a monthly ask starts a monthly gift
+  opt_out: Rate,           // the chance of opting out after a contact
+  fatigue: Rate,           // the share of interest that an ask costs
+  yearly_cap: Cap? = none,
+}
+
+// These are the same for every group.
+pub data Assumptions {
+  recovery: Rate = 0.03,  // how far interest moves back toward its start each month
+  warmth: Rate = 0.04,    // how far a gift or a thank-you moves it toward its peak
+  spread: Rate = 0.5,     // how far one person's gifts and fatigue may be from their group's
+  lapse_after_months: MonthCount = 24,
+  cancel: Rate = 0.008,
+  payment_failure: Rate = 0.02,
+  fix_with_reminder: Rate = 0.6,
+  fix_alone: Rate = 0.25,
+}
+
+pub data Costs { appeal: Amount, monthly_ask: Amount, thank_you: Amount, payment_reminder: Amount }
+
+// A month that's listed twice gets the mailing twice.
+pub data Mailing {
+  send: MailingKind,
+  months: List<MonthOfYear>,
+  to: List<GivingState> = [:one_time, :monthly, :payment_failed, :lapsed],
+}
+
+pub data Calendar { name: Name, mailings: List<Mailing> }
+
+pub data Plan {
+  seed: Int = 1,
+  yearly_cap: Cap,
+  costs: Costs,
+  assumptions: Assumptions = Assumptions {},
+  groups: List<Group>,
+  calendars: List<Calendar>,
+}
+
+pub Plan is Json
+
+pub fn Plan.supporters(self) -> Int { @groups.sum(group => group.supporters) }
+
+pub data InvalidPlan { message: Text }
+
+pub fn read(source: [u8]) -> Plan {
+  plan = json.decode_strict<Plan>(source) catch e { fail InvalidPlan { message: "{e}" } }
+  if plan.problem() is some(message) { fail InvalidPlan { message } }
+  plan
+}
+
+// Finds what's wrong with the plan as a whole. Each single value was checked as it was read.
+fn Plan.problem(self) -> Text? {
+  if @groups.is_empty() { return "a plan needs at least one group" }
+  if @calendars.size < 2 { return "a plan needs at least two calendars to compare" }
+  if @supporters() > max_supporters {
+    return "the groups hold more than {max_supporters.with_commas()} supporters"
+  }
+
+  if first_repeat(@groups.map(group => group.name)) is some(name) {
+    return "two groups are named \"{name}\""
+  }
+
+  if first_repeat(@calendars.map(calendar => calendar.name)) is some(name) {
+    return "two calendars are named \"{name}\""
+  }
+
+  none
+}
+
+fn first_repeat(names: [Name]) -> Text? {
+  var seen = Set<Text>()
+  for name in names {
+    if seen.has(name.trim()) { return name.trim() }
+    seen.add(name.trim())
+  }
+
+  none
+}
