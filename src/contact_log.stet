@@ -1,0 +1,47 @@
+// One supporter's consent, and the contacts that they've had. Every contact has to be let through
+// here, so this small module alone keeps the rules on opting out and on caps.
+import ./plan { Cap }
+
+pub const month_count = 120
+
+// Month 0 is January of the first year.
+pub type Month = Int where 0 <= it < month_count
+
+pub type Decision = sent | opted_out | over_cap
+
+pub type ContactLog {
+  pub readonly cap: Cap,
+  pub readonly has_opted_out: Bool = false,
+  pub readonly months: List<Month> = [],  // the month of each contact, oldest first
+}
+  // No twelve months in a row hold more contacts than the cap.
+  claim every start: Int { @months.count(month => start <= month < start + 12) <= @cap }
+
+  // An opt-out is final, and no contact follows it.
+  claim every method {
+    if old @has_opted_out { @has_opted_out and @months == old @months }
+  }
+  claim every method { @cap == old @cap }
+
+pub fn ContactLog.new(cap: Cap) -> ContactLog { ContactLog { cap } }
+
+pub fn ContactLog.opt_out(edit self) {
+  claim @has_opted_out and @months == old @months
+
+  @has_opted_out = true
+}
+
+// Records a contact in this month, if one is allowed.
+pub fn ContactLog.request(edit self, now: Month) -> Decision {
+  claim @months == if result == :sent { old @months + [now] } else { old @months }
+  claim @has_opted_out == old @has_opted_out
+  claim (result == :opted_out) == @has_opted_out
+
+  // A contact is only held back for the cap when the cap has been reached.
+  claim if result == :over_cap { @months.count(month => month > now - 12) >= @cap }
+
+  if @has_opted_out { return :opted_out }
+  if @months.count(month => month > now - 12) >= @cap { return :over_cap }
+  @months.push(now)
+  :sent
+}
