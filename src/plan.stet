@@ -3,13 +3,13 @@ import json { Json }
 
 pub type Money = Decimal(2)
 
-// The limits on amounts and on supporters keep every total exact in 64 bits.
-pub type Amount = Money where 0 <= it <= 10_000_000
+// The limits on amounts, contacts and supporters keep every total exact in 64 bits.
+pub type Amount = Money where 0 <= it <= 1_000_000
+pub type Cap = Int where 0 <= it <= 366
 const max_supporters = 10_000_000
 pub type Headcount = Int where 1 <= it <= max_supporters
 
 pub type Rate = F64 where 0.0 <= it <= 1.0, "must be from 0 to 1, so write 5% as 0.05"
-pub type Cap = Int where 0 <= it
 pub type MonthOfYear = Int where 1 <= it <= 12
 pub type MonthCount = Int where 1 <= it
 pub type Name = Text where is_printable(it), "can't be blank or hold control characters"

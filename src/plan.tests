@@ -20,11 +20,11 @@ test "a bad value is refused, with its place" {
     == `"groups[0].response": must be from 0 to 1, so write 5% as 0.05`
   expect refusal(`"response": 0.07`, `"response": "NaN"`)
     == `"groups[0].response": must be from 0 to 1, so write 5% as 0.05`
-  expect refusal(`"appeal": 0.85`, `"appeal": -1`) == `"costs.appeal": must be 0 to 10000000`
+  expect refusal(`"appeal": 0.85`, `"appeal": -1`) == `"costs.appeal": must be 0 to 1000000`
   expect refusal(`"appeal": 0.85`, `"appeal": 0.855`)
     == `"costs.appeal": must have at most 2 digits after the point`
   expect refusal("[12]", "[13]") == `"calendars[2].mailings[0].months[0]": must be 1 to 12`
-  expect refusal(`"yearly_cap": 14`, `"yearly_cap": -1`) == `"yearly_cap": must be at least 0`
+  expect refusal(`"yearly_cap": 14`, `"yearly_cap": -1`) == `"yearly_cap": must be 0 to 366`
   expect refusal("Quarterly", `\u001b[2J`)
     == `"calendars[1].name": can't be blank or hold control characters`
 }
