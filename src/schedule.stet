@@ -1,0 +1,24 @@
+import ./contact_log { Month }
+import ./plan { Calendar, GivingState, MailingKind }
+
+// A calendar, laid out so that it's quick to ask what one supporter is due in one month.
+pub type Schedule { due: List<List<MailingKind>> }
+
+fn slot(month: Int, state: GivingState) -> Int { month % 12 * GivingState.all.size + Int(state) }
+
+pub fn Schedule.new(calendar: Calendar) -> Schedule {
+  var due = List.filled(12 * GivingState.all.size, List<MailingKind>())
+  for mailing in calendar.mailings {
+    for state in GivingState.all {
+      if not mailing.to.has(state) { continue }
+      for month in mailing.months { due[slot(month - 1, state)].push(mailing.send) }
+    }
+  }
+
+  Schedule { due }
+}
+
+// The mailings are in the order of the plan, which decides who gets the last place under a cap.
+pub fn Schedule.mailings(self, month: Month, state: GivingState) -> [MailingKind] {
+  @due[slot(month, state)]
+}

@@ -1,0 +1,133 @@
+// One invented supporter, and what happens to them in a month.
+import ./books { Books }
+import ./contact_log { ContactLog, Month }
+import ./interest { Interest }
+import ./luck { Luck }
+import ./plan { Amount, Assumptions, Costs, GivingState, Group, MailingKind, Money, Plan }
+import ./schedule { Schedule }
+
+// A fatigue assumption, as a percentage of the rates in the plan.
+pub type Percent = Int where 0 <= it
+
+// `tiring` is the share of the supporter's fatigue that the contact brings.
+table Contact | tiring: F64 {
+  appeal      | 1.0
+  monthly_ask | 1.0
+  thank_you   | 0.25
+}
+
+table contact_for(mailing: MailingKind) -> Contact {
+  :appeal      => :appeal
+  :monthly_ask => :monthly_ask
+  :thank_you   => :thank_you
+}
+
+fn Contact.cost(self, costs: Costs) -> Amount {
+  match self {
+    :appeal => costs.appeal
+    :monthly_ask => costs.monthly_ask
+    :thank_you => costs.thank_you
+  }
+}
+
+pub type Supporter {
+  plan: read Plan,
+  group: read Group,
+  luck: Luck,
+  gift: Money,
+  fatigue: F64,
+  last_gift_month: Int,  // negative for a gift before the first year
+  pub readonly state: GivingState,
+  pub readonly interest: Interest,
+  pub readonly log: ContactLog,
+}
+
+// The same id gives the same person, whichever calendar they then meet.
+pub fn Supporter.new(plan: Plan, group: Group, id: Int, fatigue_percent: Percent) -> Supporter {
+  luck = Luck.new(plan.seed, id)
+  generosity = personal_factor(plan.assumptions, luck.roll(:generosity))
+  impatience = personal_factor(plan.assumptions, luck.roll(:patience))
+
+  // Earlier gifts are spread out, so that a group doesn't all lapse in the same month.
+  months_ago = luck.roll(:last_gift) * F64(plan.assumptions.lapse_after_months)
+  Supporter {
+    plan,
+    group,
+    luck,
+    gift: scaled(group.gift, generosity),
+    fatigue: group.fatigue * impatience * F64(fatigue_percent) / 100.0,
+    last_gift_month: -1 - (months_ago.floor().to_int() else panic("it's less than an Int")),
+    state: group.starts_as,
+    interest: Interest.new(),
+    log: ContactLog.new(min(plan.yearly_cap, group.yearly_cap else plan.yearly_cap)),
+  }
+}
+
+// Turns a roll into a factor from 1 - spread to 1 + spread.
+fn personal_factor(assumptions: Assumptions, roll: F64) -> F64 {
+  1.0 + assumptions.spread * (2.0 * roll - 1.0)
+}
+
+fn scaled(amount: Amount, factor: F64) -> Money {
+  Money.units((F64(amount.units) * factor).round().to_int() else panic("a factor is at most 2"))
+}
+
+pub fn Supporter.is_worn_out(self) -> Bool { @log.has_opted_out or @interest.is_worn_out() }
+
+// Steps through one month, and returns what it brought in and cost.
+pub fn Supporter.live(edit self, month: Month, schedule: Schedule) -> Books {
+  var books = Books {}
+  @interest.settle(@plan.assumptions.recovery)
+
+  // The month's lists are drawn up once, so answering one mailing doesn't bring on another.
+  mailings = schedule.mailings(month, @state)
+  for at, mailing in mailings {
+    contact = contact_for(mailing)
+
+    // A month's second appeal has the same luck in every calendar, whatever else is sent.
+    repeats = mailings[..at].count(earlier => earlier == mailing)
+    turn = repeats * Contact.all.size + Int(contact)
+    if @contact(contact, month, turn, edit books) {
+      @answer(mailing, month, turn, edit books)
+      @interest.fade(@fatigue * contact.tiring)  // An ask costs later, and not in its own answer.
+    }
+  }
+
+  if @state == :one_time and month - @last_gift_month >= @plan.assumptions.lapse_after_months {
+    @state = :lapsed
+  }
+
+  books
+}
+
+// Sends a contact if it's allowed, and returns whether it was sent.
+fn Supporter.contact(edit self, kind: Contact, month: Month, turn: Int, edit books: Books) -> Bool {
+  match @log.request(month) {
+    :sent => {}
+    :opted_out => return false
+    :over_cap => {
+      books.held_back += 1
+      return false
+    }
+  }
+
+  books.contacts += 1
+  books.spent += kind.cost(@plan.costs)
+  if @interest.leaves(@group.opt_out, @luck.roll(:opts_out, month, turn)) { @log.opt_out() }
+  true
+}
+
+fn Supporter.answer(edit self, mailing: MailingKind, month: Month, turn: Int, edit books: Books) {
+  match mailing {
+    :appeal => {
+      rate = if @state == :lapsed { @group.lapsed_response } else { @group.response }
+      if not @interest.responds(rate, @luck.roll(:gives, month, turn)) { return }
+      books.raised += @gift
+      @last_gift_month = month
+      @interest.grow(@plan.assumptions.warmth)
+      if @state == :lapsed { @state = :one_time }
+    }
+    :monthly_ask => {}
+    :thank_you => @interest.grow(@plan.assumptions.warmth)
+  }
+}
