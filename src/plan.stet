@@ -50,10 +50,13 @@ pub data Assumptions {
 pub data Costs { appeal: Amount, monthly_ask: Amount, thank_you: Amount, payment_reminder: Amount }
 
 // A month that's listed twice gets the mailing twice.
-pub data Mailing {
-  send: MailingKind,
-  months: List<MonthOfYear>,
-  to: List<GivingState> = [:one_time, :monthly, :payment_failed, :lapsed],
+pub data Mailing { send: MailingKind, months: List<MonthOfYear>, to: List<GivingState>? = none }
+  where send != :monthly_ask or to is none,
+    "a monthly_ask is for one-time givers, so it takes no `to`"
+
+pub fn Mailing.goes_to(self, state: GivingState) -> Bool {
+  if @send == :monthly_ask { return state == :one_time }
+  if @to is some(states) { states.has(state) } else { true }
 }
 
 pub data Calendar { name: Name, mailings: List<Mailing> }

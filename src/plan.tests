@@ -12,7 +12,7 @@ test "the example is read, with defaults for what it leaves out" {
   expect plan.costs.appeal == 0.85
   expect plan.groups.map(group => group.starts_as) == [:one_time, :one_time, :monthly]
   expect plan.assumptions.lapse_after_months == 24
-  expect plan.calendars[0].mailings[0].to == GivingState.all
+  expect GivingState.all.all(state => plan.calendars[0].mailings[0].goes_to(state))
 }
 
 test "a bad value is refused, with its place" {
@@ -33,6 +33,10 @@ test "a misspelled or missing setting is refused" {
   expect refusal(`"yearly_cap": 10`, `"yearly_cpa": 10`)
     == `"groups[2]": line 16: yearly_cpa isn't allowed here. Did you mean yearly_cap?`
   expect refusal(`"yearly_cap": 14,`, "") == `"yearly_cap": is needed`
+}
+
+test "a monthly ask can't choose its audience" {
+  expect refusal("[5]", `[5], "to": ["lapsed"]`).contains("a monthly_ask is for one-time givers")
 }
 
 test "names have to differ" {

@@ -10,7 +10,7 @@ pub fn Schedule.new(calendar: Calendar) -> Schedule {
   var due = List.filled(12 * GivingState.all.size, List<MailingKind>())
   for mailing in calendar.mailings {
     for state in GivingState.all {
-      if not mailing.to.has(state) { continue }
+      if not mailing.goes_to(state) { continue }
       for month in mailing.months { due[slot(month - 1, state)].push(mailing.send) }
     }
   }

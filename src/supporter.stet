@@ -9,11 +9,15 @@ import ./schedule { Schedule }
 // A fatigue assumption, as a percentage of the rates in the plan.
 pub type Percent = Int where 0 <= it
 
+// A failed payment that isn't fixed within this many months ends the monthly gift.
+const months_to_fix = 3
+
 // `tiring` is the share of the supporter's fatigue that the contact brings.
-table Contact | tiring: F64 {
-  appeal      | 1.0
-  monthly_ask | 1.0
-  thank_you   | 0.25
+table Contact      | tiring: F64 {
+  appeal           | 1.0
+  monthly_ask      | 1.0
+  thank_you        | 0.25
+  payment_reminder | 0.25
 }
 
 table contact_for(mailing: MailingKind) -> Contact {
@@ -27,6 +31,7 @@ fn Contact.cost(self, costs: Costs) -> Amount {
     :appeal => costs.appeal
     :monthly_ask => costs.monthly_ask
     :thank_you => costs.thank_you
+    :payment_reminder => costs.payment_reminder
   }
 }
 
@@ -35,8 +40,10 @@ pub type Supporter {
   group: read Group,
   luck: Luck,
   gift: Money,
+  monthly_gift: Money,
   fatigue: F64,
-  last_gift_month: Int,  // negative for a gift before the first year
+  last_gift_month: Int,     // negative for a gift before the first year
+  failure_month: Int = -1,  // when their payment last failed
   pub readonly state: GivingState,
   pub readonly interest: Interest,
   pub readonly log: ContactLog,
@@ -55,6 +62,7 @@ pub fn Supporter.new(plan: Plan, group: Group, id: Int, fatigue_percent: Percent
     group,
     luck,
     gift: scaled(group.gift, generosity),
+    monthly_gift: scaled(group.monthly_gift, generosity),
     fatigue: group.fatigue * impatience * F64(fatigue_percent) / 100.0,
     last_gift_month: -1 - (months_ago.floor().to_int() else panic("it's less than an Int")),
     state: group.starts_as,
@@ -78,6 +86,11 @@ pub fn Supporter.is_worn_out(self) -> Bool { @log.has_opted_out or @interest.is_
 pub fn Supporter.live(edit self, month: Month, schedule: Schedule) -> Books {
   var books = Books {}
   @interest.settle(@plan.assumptions.recovery)
+  match @state {
+    :monthly => @collect_payment(month, edit books)
+    :payment_failed => @chase_payment(month, edit books)
+    :one_time | :lapsed => {}
+  }
 
   // The month's lists are drawn up once, so answering one mailing doesn't bring on another.
   mailings = schedule.mailings(month, @state)
@@ -98,6 +111,38 @@ pub fn Supporter.live(edit self, month: Month, schedule: Schedule) -> Books {
   }
 
   books
+}
+
+fn Supporter.collect_payment(edit self, month: Month, edit books: Books) {
+  if @interest.leaves(@plan.assumptions.cancel, @luck.roll(:cancels, month)) {
+    @state = :lapsed
+  } else if @luck.roll(:payment_fails, month) < @plan.assumptions.payment_failure {
+    @state = :payment_failed
+    @failure_month = month
+  } else {
+    books.raised += @monthly_gift
+  }
+}
+
+// One reminder is sent, in the month after the failure. Missed payments aren't made up.
+fn Supporter.chase_payment(edit self, month: Month, edit books: Books) {
+  reminder = Contact.payment_reminder
+  was_reminded =
+    month == @failure_month + 1 and @contact(reminder, month, Int(reminder), edit books)
+  rate = if was_reminded {
+    @plan.assumptions.fix_with_reminder
+  } else {
+    @plan.assumptions.fix_alone
+  }
+
+  if @interest.responds(rate, @luck.roll(:payment_is_fixed, month)) {
+    @state = :monthly
+    books.raised += @monthly_gift
+  } else if month - @failure_month >= months_to_fix {
+    @state = :lapsed
+  }
+
+  if was_reminded { @interest.fade(@fatigue * reminder.tiring) }
 }
 
 // Sends a contact if it's allowed, and returns whether it was sent.
@@ -127,7 +172,10 @@ fn Supporter.answer(edit self, mailing: MailingKind, month: Month, turn: Int, ed
       @interest.grow(@plan.assumptions.warmth)
       if @state == :lapsed { @state = :one_time }
     }
-    :monthly_ask => {}
+    :monthly_ask => {
+      roll = @luck.roll(:starts_monthly, month, turn)
+      if @interest.responds(@group.monthly_response, roll) { @state = :monthly }
+    }
     :thank_you => @interest.grow(@plan.assumptions.warmth)
   }
 }

@@ -81,3 +81,56 @@ test "people differ within the spread, and average out to their group" {
   expect gifts.any(gift => gift < 26) and gifts.any(gift => gift > 74)
   expect 98_000 < gifts.sum() < 102_000
 }
+
+fn monthly_plan() -> Plan { quiet_plan(Group { ..quiet_group(), starts_as: :monthly }) }
+
+test "a monthly gift starts the month after the ask, which isn't sent again" {
+  var plan = quiet_plan(Group { ..quiet_group(), monthly_response: 1.0 })
+  expect life(plan, [sending(:monthly_ask, [1])]).books
+    == Books { raised: 1190, spent: 2, contacts: 1 }
+}
+
+test "a monthly giver who cancels has lapsed" {
+  var plan = monthly_plan()
+  plan.assumptions.cancel = 1.0
+  canceled = life(plan, [])
+  expect canceled.books == Books {} and canceled.states.all(state => state == :lapsed)
+}
+
+test "a monthly gift outlasts an opt-out" {
+  var plan = monthly_plan()
+  plan.groups[0].opt_out = 1.0
+  expect life(plan, [sending(:appeal, every_month)]).books
+    == Books { raised: 1200, spent: 1, contacts: 1 }
+}
+
+test "a failed payment gets one reminder, and lapses after three months" {
+  var plan = monthly_plan()
+  plan.assumptions.payment_failure = 1.0
+  unfixed = life(plan, [])
+  expect unfixed.states[..4] == [:payment_failed, :payment_failed, :payment_failed, :lapsed]
+  expect unfixed.contacts == [1] and unfixed.books == Books { spent: 0.25, contacts: 1 }
+}
+
+// Every payment fails, and only a reminder fixes it.
+fn shaky_plan() -> Plan {
+  var plan = monthly_plan()
+  plan.assumptions.payment_failure = 1.0
+  plan.assumptions.fix_with_reminder = 1.0
+  plan
+}
+
+test "a fixed payment resumes, without the one that was missed" {
+  expect life(shaky_plan(), []).books == Books { raised: 600, spent: 15, contacts: 60 }
+}
+
+test "no reminder follows an opt-out" {
+  var plan = shaky_plan()
+  plan.groups[0].opt_out = 1.0
+  expect life(plan, []).books == Books { raised: 10, spent: 0.25, contacts: 1 }
+}
+
+test "reminders count toward the cap" {
+  expect life(Plan { ..shaky_plan(), yearly_cap: 2 }, []).books
+    == Books { raised: 20, spent: 0.50, contacts: 2, held_back: 1 }
+}
