@@ -1,0 +1,46 @@
+import ./plan { GivingState }
+
+// How many supporters are in each giving state.
+pub type Census {
+  pub readonly supporters: Int = 0,
+  pub readonly one_time: Int = 0,
+  pub readonly monthly: Int = 0,
+  pub readonly payment_failed: Int = 0,
+  pub readonly lapsed: Int = 0,
+}
+  // Everyone is in exactly one giving state.
+  claim @one_time + @monthly + @payment_failed + @lapsed == @supporters
+
+pub fn Census.new() -> Census { Census {} }
+
+pub fn Census.in_state(self, state: GivingState) -> Int {
+  match state {
+    :one_time => @one_time
+    :monthly => @monthly
+    :payment_failed => @payment_failed
+    :lapsed => @lapsed
+  }
+}
+
+pub fn Census.remaining(self) -> Int { @supporters - @lapsed }
+
+pub fn Census.count(edit self, state: GivingState) {
+  claim @supporters == old @supporters + 1
+  claim @in_state(state) == (old self).in_state(state) + 1
+
+  @supporters += 1
+  match state {
+    :one_time => @one_time += 1
+    :monthly => @monthly += 1
+    :payment_failed => @payment_failed += 1
+    :lapsed => @lapsed += 1
+  }
+}
+
+pub fn Census.add(edit self, other: Census) {
+  @supporters += other.supporters
+  @one_time += other.one_time
+  @monthly += other.monthly
+  @payment_failed += other.payment_failed
+  @lapsed += other.lapsed
+}

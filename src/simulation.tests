@@ -1,0 +1,50 @@
+import ./books { Books }
+import ./plan as plans
+import ./samples { appeals, quiet_group, quiet_plan }
+
+const example: [u8] = embed "../examples/river-trust.json"
+
+fn small_example() -> Plan {
+  var plan = plans.read(example)
+  for edit group in plan.groups { group.supporters = 40 }
+  plan
+}
+
+test "groups add up, each by its own rates" {
+  var plan = quiet_plan(Group { ..quiet_group(), supporters: 70, starts_as: :monthly })
+  plan.groups.push(Group { ..quiet_group(), supporters: 5, starts_as: :lapsed, opt_out: 1.0 })
+  plan.calendars = [appeals("None", []), appeals("Yearly", [12])]
+  outcomes = simulate_plan(plan, 100)
+  expect outcomes[0].books() == Books { raised: 84_000 }
+  expect outcomes[1].books() == Books { raised: 84_000, spent: 705, contacts: 705 }
+  expect outcomes[1].net() == 83_295
+  expect outcomes[1].net_in_year(0) == 8325 and outcomes[1].net_in_year(9) == 8330
+
+  end = outcomes[1].last_month()
+  expect end.census.remaining() == 70 and end.opted_out == 5 and end.worn_out == 5
+}
+
+test "everyone is in one state each month" {
+  for outcome in simulate_plan(small_example(), each(0, 100, 5000)) {
+    for month in outcome.months {
+      expect plans.GivingState.all.sum(state => month.census.in_state(state)) == 120
+    }
+  }
+}
+
+test "a calendar's outcome doesn't depend on its place or its rivals" {
+  plan = small_example()
+  outcomes = simulate_plan(plan, 100)
+  calendars = [plan.calendars[2], plan.calendars[0], plan.calendars[2]]
+  expect simulate_plan(Plan { ..plan, calendars }, 100) == [outcomes[2], outcomes[0], outcomes[2]]
+  expect simulate_plan(Plan { ..plan, seed: 2 }, 100) != outcomes
+}
+
+test "gifts arrive at the stated rate" {
+  var plan =
+    quiet_plan(Group { ..quiet_group(), supporters: 1000, response: 0.1, lapsed_response: 0.1 })
+  plan.calendars = [appeals("Twice", [6, 12])]
+
+  // 20,000 appeals should bring 2,000 gifts of 50, with a standard deviation of 42 gifts.
+  expect 1870 * 50 < simulate_plan(plan, 100)[0].books().raised < 2130 * 50
+}
