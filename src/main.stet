@@ -5,6 +5,8 @@ import cli
 import io
 import system
 import ./plan as plans
+import ./report
+import ./simulation
 
 // Compares appeal calendars by ten years of income and by the supporters they wear out.
 data Options {
@@ -21,7 +23,7 @@ fn main() -> u8 {
   options = cli.read<Options>("goodwill") catch e { return cli.report(e) }
   source = io.read(options.plan.path()) catch e { return report_error(2, "{e}") }
   plan = plans.read(source) catch e { return report_error(1, "{options.plan.text()}: {e.message}") }
-  output = "{plan.supporters().with_commas()} supporters, {plan.calendars.size} calendars\n"
+  output = report.text(plan, simulation.simulate_plan(plan, 100))
   io.with_stdout(print => print(output)) catch e {
     return report_error(3, "the output is incomplete: {e.text()}")
   }

@@ -2,6 +2,7 @@
 import server/scenarios { CommandResult, run_command, start_command, write_file }
 
 const example: [u8] = embed "../examples/river-trust.json"
+const example_report: [u8] = embed "../examples/river-trust.txt"
 
 fn with_tool(scene: fn()) {
   scenarios.run(main, autostart: false, () => {
@@ -10,10 +11,9 @@ fn with_tool(scene: fn()) {
   })
 }
 
-test "a plan is summed up" with scenarios {
+test "the example's report" with scenarios {
   with_tool(() => {
-    expect run_command("example.json")
-      == CommandResult { stdout: "10,000 supporters, 3 calendars\n" }
+    expect run_command("example.json") == CommandResult { stdout: example_report.utf8_lossy() }
   })
 }
 

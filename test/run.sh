@@ -20,7 +20,7 @@ expect_text() {
 
 example="$(dirname "$0")/../examples/river-trust.json"
 expect_exit 0 "$PROGRAM" "$example"
-expect_text out '10,000 supporters'
+diff "${example%.json}.txt" out
 
 echo '{}' > empty.json
 expect_exit 1 "$PROGRAM" empty.json
