@@ -4,9 +4,11 @@
 import cli
 import io
 import system
-import ./plan as plans
+import ./plan as plans { Plan, as_assumed }
 import ./report
-import ./simulation
+import ./scores { Scores }
+import ./simulation { simulate_plan }
+import ./study { Study }
 
 // Compares appeal calendars by ten years of income and by the supporters they wear out.
 data Options {
@@ -14,6 +16,14 @@ data Options {
 }
 
 Options is cli.Cli { plan as "PLAN" }
+
+fn compare(plan: Plan) -> Text {
+  study = Study.new(plan.fatigue_tests, percent => {
+    Scores { nets: simulate_plan(plan, percent).map(outcome => outcome.net()) }
+  })
+
+  report.text(plan, simulate_plan(plan, as_assumed), study)
+}
 
 fn report_error(exit_code: u8, message: Str) -> u8 {
   io.report(exit_code, "goodwill: {system.unquoted_line(message)}")
@@ -23,7 +33,7 @@ fn main() -> u8 {
   options = cli.read<Options>("goodwill") catch e { return cli.report(e) }
   source = io.read(options.plan.path()) catch e { return report_error(2, "{e}") }
   plan = plans.read(source) catch e { return report_error(1, "{options.plan.text()}: {e.message}") }
-  output = report.text(plan, simulation.simulate_plan(plan, 100))
+  output = compare(plan)
   io.with_stdout(print => print(output)) catch e {
     return report_error(3, "the output is incomplete: {e.text()}")
   }

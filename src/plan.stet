@@ -14,6 +14,10 @@ pub type MonthOfYear = Int where 1 <= it <= 12
 pub type MonthCount = Int where 1 <= it
 pub type Name = Text where is_printable(it), "can't be blank or hold control characters"
 
+// A fatigue assumption, as a percentage of the rates in the plan.
+pub type Percent = Int where 0 <= it
+pub const as_assumed: Percent = 100
+
 fn is_printable(name: Str) -> Bool {
   not name.is_blank() and not name.char_list().any(c => c.is_unsafe_to_print())
 }
@@ -66,6 +70,7 @@ pub data Plan {
   yearly_cap: Cap,
   costs: Costs,
   assumptions: Assumptions = Assumptions {},
+  fatigue_tests: List<Percent> = [25, 50, 75, 125, 150, 200, 300, 400],
   groups: List<Group>,
   calendars: List<Calendar>,
 }
@@ -86,6 +91,10 @@ pub fn read(source: [u8]) -> Plan {
 fn Plan.problem(self) -> Text? {
   if @groups.is_empty() { return "a plan needs at least one group" }
   if @calendars.size < 2 { return "a plan needs at least two calendars to compare" }
+  if @fatigue_tests.all(percent => percent == as_assumed) {
+    return "fatigue_tests needs a percentage other than {as_assumed}"
+  }
+
   if @supporters() > max_supporters {
     return "the groups hold more than {max_supporters.with_commas()} supporters"
   }

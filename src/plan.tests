@@ -54,6 +54,8 @@ test "there has to be something to compare" {
   expect Plan { ..plan, groups: [] }.problem() == "a plan needs at least one group"
   expect Plan { ..plan, calendars: [plan.calendars[0]] }.problem()
     == "a plan needs at least two calendars to compare"
+  expect Plan { ..plan, fatigue_tests: List.filled(each(0, 2), 100) }.problem()
+    == "fatigue_tests needs a percentage other than 100"
 }
 
 test "a damaged plan is read or refused, and never panics" (position: u16, new_byte: u8?) {

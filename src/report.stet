@@ -1,15 +1,18 @@
 // The report that people read.
 import unicode { Align }
 import ./outcome { Outcome, year_count }
-import ./plan { Money, Plan }
+import ./plan { Money, Plan, as_assumed }
+import ./study { Study }
 
 // `outcomes` has one for each calendar, under the plan's own fatigue rates.
-pub fn text(plan: Plan, outcomes: [Outcome]) -> Text {
+pub fn text(plan: Plan, outcomes: [Outcome], study: Study) -> Text {
   supporters = plan.supporters().with_commas()
   sections = [
     "Ten years of {supporters} invented supporters (seed {plan.seed})\n",
     income_table(plan, outcomes),
     supporter_table(plan, outcomes),
+    fatigue_table(plan, study),
+    "{verdict(plan, study).join("\n")}\n",
   ]
   sections.join("\n")
 }
@@ -70,4 +73,43 @@ fn supporter_table(plan: Plan, outcomes: [Outcome]) -> Text {
     Worn out: opted out, or under half their first interest. Held back: contacts that a cap stopped.
     """
   "{lay_out(rows)}{legend}\n"
+}
+
+fn fatigue_table(plan: Plan, study: Study) -> Text {
+  var heading: List<Text> = ["NET INCOME BY FATIGUE"]
+  for calendar in plan.calendars { heading.push(calendar.name) }
+  var rows: List<List<Text>> = [heading + ["Leader"]]
+  for trial in study.trials {
+    label = if trial.percent == as_assumed { "As assumed" } else { "{trial.percent}% of assumed" }
+    var row: List<Text> = [label]
+    for net in trial.scores.nets { row.push(money(net)) }
+    row.push(if trial.scores.leader() is some(at) { plan.calendars[at].name } else { "(tie)" })
+    rows.push(row)
+  }
+
+  lay_out(rows)
+}
+
+fn quoted_name(plan: Plan, calendar: Int) -> Text { "\"{plan.calendars[calendar].name}\"" }
+
+fn verdict(plan: Plan, study: Study) -> List<Text> {
+  var lines: List<Text> = ["VERDICT"]
+  scores = study.assumed().scores
+  if scores.leader() is some(winner) {
+    lines.push(
+      "With fatigue as assumed, {quoted_name(plan, winner)} wins by {money(scores.lead())}."
+    )
+  } else {
+    lines.push("With fatigue as assumed, the top calendars tie.")
+  }
+
+  tested = "{study.trials[0].percent}% to {study.trials[study.trials.size - 1].percent}%"
+  if study.dependable is some(calendar) {
+    name = quoted_name(plan, calendar)
+    lines.push("{name} is dependable: it leads in every fatigue test, from {tested}.")
+  } else {
+    lines.push("No calendar is dependable: none leads in every fatigue test, from {tested}.")
+  }
+
+  lines
 }

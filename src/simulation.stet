@@ -1,9 +1,9 @@
 // Runs every calendar on the same supporters, under one fatigue assumption.
 import parallel
 import ./outcome { Outcome }
-import ./plan { Group, Plan }
+import ./plan { Group, Percent, Plan }
 import ./schedule { Schedule }
-import ./supporter { Percent, Supporter }
+import ./supporter { Supporter }
 
 // The work is always split the same way, so the result doesn't depend on the number of cores.
 const part_count = 32

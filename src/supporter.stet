@@ -3,11 +3,8 @@ import ./books { Books }
 import ./contact_log { ContactLog, Month }
 import ./interest { Interest }
 import ./luck { Luck }
-import ./plan { Amount, Assumptions, Costs, GivingState, Group, MailingKind, Money, Plan }
+import ./plan { Amount, Assumptions, Costs, GivingState, Group, MailingKind, Money, Percent, Plan }
 import ./schedule { Schedule }
-
-// A fatigue assumption, as a percentage of the rates in the plan.
-pub type Percent = Int where 0 <= it
 
 // A failed payment that isn't fixed within this many months ends the monthly gift.
 const months_to_fix = 3

@@ -1,0 +1,26 @@
+// The first calendar loses 1 for each percent of fatigue, and the second always nets 0.
+fn crossing_at(tie: Int, percent: Percent) -> Scores {
+  Scores { nets: [plan.Money.units(100 * (tie - percent)), 0] }
+}
+
+test "each assumption is tried once and in order, along with the plan's own" {
+  study = Study.new([200, 50, 200], percent => crossing_at(500, percent))
+  expect study.trials.map(trial => trial.percent) == [50, 100, 200]
+  expect study.assumed().scores.nets == [400, 0]
+}
+
+test "a calendar that leads everywhere is dependable" {
+  expect Study.new([50, 200], percent => crossing_at(201, percent)).dependable == 0
+  expect Study.new([50, 200], percent => crossing_at(49, percent)).dependable == 1
+}
+
+test "one loss or one tie is enough to rule it out" {
+  tie = each(50, 51, 100, 199, 200)
+  expect Study.new([50, 200], percent => crossing_at(tie, percent)).dependable is none
+}
+
+test "a loss between two leads rules it out too" {
+  study =
+    Study.new([150, 200], percent => crossing_at(if percent == 150 { 0 } else { 500 }, percent))
+  expect study.dependable is none
+}
