@@ -25,4 +25,6 @@ As assumed             1,427,598.76  1,631,549.39   1,563,327.04      Quarterly
 
 VERDICT
 With fatigue as assumed, "Quarterly" wins by 68,222.35.
-No calendar is dependable: none leads in every fatigue test, from 25% to 400%.
+If fatigue is 25% lower (75% of assumed), "Every month" wins instead.
+If fatigue is 18% higher (118% of assumed), "Year end only" wins instead.
+No calendar is dependable: none leads in every fatigue test, from 25% to 400% of assumed.

@@ -1,8 +1,8 @@
 // The report that people read.
 import unicode { Align }
 import ./outcome { Outcome, year_count }
-import ./plan { Money, Plan, as_assumed }
-import ./study { Study }
+import ./plan { Money, Percent, Plan, as_assumed }
+import ./study { Study, TippingPoint }
 
 // `outcomes` has one for each calendar, under the plan's own fatigue rates.
 pub fn text(plan: Plan, outcomes: [Outcome], study: Study) -> Text {
@@ -93,23 +93,41 @@ fn fatigue_table(plan: Plan, study: Study) -> Text {
 fn quoted_name(plan: Plan, calendar: Int) -> Text { "\"{plan.calendars[calendar].name}\"" }
 
 fn verdict(plan: Plan, study: Study) -> List<Text> {
-  var lines: List<Text> = ["VERDICT"]
+  lowest = study.trials[0].percent
+  highest = study.trials[study.trials.size - 1].percent
   scores = study.assumed().scores
+  var lines: List<Text> = ["VERDICT"]
   if scores.leader() is some(winner) {
-    lines.push(
-      "With fatigue as assumed, {quoted_name(plan, winner)} wins by {money(scores.lead())}."
-    )
+    lead = money(scores.lead())
+    lines.push("With fatigue as assumed, {quoted_name(plan, winner)} wins by {lead}.")
+    lines.push(margin_for_error(plan, "lower", study.if_lower, lowest))
+    lines.push(margin_for_error(plan, "higher", study.if_higher, highest))
   } else {
     lines.push("With fatigue as assumed, the top calendars tie.")
   }
 
-  tested = "{study.trials[0].percent}% to {study.trials[study.trials.size - 1].percent}%"
+  tests = "every fatigue test, from {lowest}% to {highest}% of assumed"
   if study.dependable is some(calendar) {
-    name = quoted_name(plan, calendar)
-    lines.push("{name} is dependable: it leads in every fatigue test, from {tested}.")
+    lines.push("{quoted_name(plan, calendar)} is dependable: it leads in {tests}.")
   } else {
-    lines.push("No calendar is dependable: none leads in every fatigue test, from {tested}.")
+    lines.push("No calendar is dependable: none leads in {tests}.")
   }
 
   lines
+}
+
+// Says how wrong the fatigue assumption must be, in one direction, to change the winner.
+fn margin_for_error(plan: Plan, direction: Str, point: TippingPoint?, furthest: Percent) -> Text {
+  if point is some(found) {
+    change = match found.lost.scores.leader() {
+      some(calendar) => "{quoted_name(plan, calendar)} wins instead"
+      none => "the top calendars tie"
+    }
+
+    error = (found.lost.percent - as_assumed).abs()
+    return "If fatigue is {error}% {direction} ({found.lost.percent}% of assumed), {change}."
+  }
+
+  if furthest == as_assumed { return "No {direction} fatigue was tested." }
+  "It still wins if fatigue is {(furthest - as_assumed).abs()}% {direction}, the furthest tested."
 }

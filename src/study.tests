@@ -24,3 +24,23 @@ test "a loss between two leads rules it out too" {
     Study.new([150, 200], percent => crossing_at(if percent == 150 { 0 } else { 500 }, percent))
   expect study.dependable is none
 }
+
+fn ends(point: TippingPoint?) -> (Int, Int)? {
+  point.map(found => (found.held.percent, found.lost.percent))
+}
+
+test "the tipping point is found to the percent, on the side where it lies" {
+  tie = each(0..=401)
+  study = Study.new([0, 50, 200, 400], percent => crossing_at(tie, percent))
+  expect ends(study.if_lower) == if tie < 100 { (tie + 1, tie) } else { none }
+  expect ends(study.if_higher) == if 100 < tie <= 400 { (tie - 1, tie) } else { none }
+}
+
+test "a winner can lose on both sides, and the nearer loss counts" {
+  study = Study.new([10, 50, 150, 300, 400], percent => {
+    Scores { nets: [if 80 <= percent <= 130 or percent == 300 { 1 } else { -1 }, 0] }
+  })
+
+  expect ends(study.if_lower) == (80, 79)
+  expect ends(study.if_higher) == (130, 131)
+}
