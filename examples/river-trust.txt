@@ -12,16 +12,17 @@ Year end only        947      414   9,053        552       552   161,099        
 People are counted at the end of year 10. Remaining: not lapsed, so it includes Monthly.
 Worn out: opted out, or under half their first interest. Held back: contacts that a cap stopped.
 
-NET INCOME BY FATIGUE   Every month     Quarterly  Year end only         Leader
-25% of assumed         3,186,966.75  2,236,869.16   1,710,482.16    Every month
-50% of assumed         2,321,380.30  1,990,967.84   1,658,901.50    Every month
-75% of assumed         1,798,546.54  1,791,145.41   1,606,258.17    Every month
-As assumed             1,427,598.76  1,631,549.39   1,563,327.04      Quarterly
-125% of assumed        1,178,415.58  1,495,196.07   1,526,550.15  Year end only
-150% of assumed          979,679.69  1,372,880.69   1,486,864.03  Year end only
-200% of assumed          751,021.55  1,180,232.70   1,419,223.64  Year end only
-300% of assumed          493,983.92    914,416.52   1,298,631.62  Year end only
-400% of assumed          364,315.70    734,804.50   1,183,113.08  Year end only
+NET INCOME BY FATIGUE   Every month     Quarterly  Year end only                 Leader
+25% of assumed         3,186,966.75  2,236,869.16   1,710,482.16            Every month
+50% of assumed         2,321,380.30  1,990,967.84   1,658,901.50            Every month
+75% of assumed         1,798,546.54  1,791,145.41   1,606,258.17    Every month (close)
+As assumed             1,427,598.76  1,631,549.39   1,563,327.04              Quarterly
+125% of assumed        1,178,415.58  1,495,196.07   1,526,550.15  Year end only (close)
+150% of assumed          979,679.69  1,372,880.69   1,486,864.03          Year end only
+200% of assumed          751,021.55  1,180,232.70   1,419,223.64          Year end only
+300% of assumed          493,983.92    914,416.52   1,298,631.62          Year end only
+400% of assumed          364,315.70    734,804.50   1,183,113.08          Year end only
+Close: the lead is small enough to be luck, so another seed could change it.
 
 VERDICT
 With fatigue as assumed, "Quarterly" wins by 68,222.35.

@@ -6,7 +6,6 @@ import io
 import system
 import ./plan as plans { Plan, as_assumed }
 import ./report
-import ./scores { Scores }
 import ./simulation { simulate_plan }
 import ./study { Study }
 
@@ -18,11 +17,8 @@ data Options {
 Options is cli.Cli { plan as "PLAN" }
 
 fn compare(plan: Plan) -> Text {
-  study = Study.new(plan.fatigue_tests, percent => {
-    Scores { nets: simulate_plan(plan, percent).map(outcome => outcome.net()) }
-  })
-
-  report.text(plan, simulate_plan(plan, as_assumed), study)
+  study = Study.new(plan.fatigue_tests, percent => simulate_plan(plan, percent).scores())
+  report.text(plan, simulate_plan(plan, as_assumed).outcomes, study)
 }
 
 fn report_error(exit_code: u8, message: Str) -> u8 {

@@ -25,19 +25,23 @@ pub fn Outcome.new() -> Outcome {
   Outcome { supporters: 0, months: List.filled(month_count, MonthTotals {}) }
 }
 
-// Steps one more supporter through all ten years.
-pub fn Outcome.follow(edit self, take supporter: Supporter, schedule: Schedule) {
+// Steps one more supporter through all ten years, and returns the net income from them.
+pub fn Outcome.follow(edit self, take supporter: Supporter, schedule: Schedule) -> Money {
   claim @supporters == old @supporters + 1
 
+  var net: Money = 0
   for month in 0..month_count {
+    books = supporter.live(month, schedule)
+    net += books.net()
     edit totals = @months[month]
-    totals.books.add(supporter.live(month, schedule))
+    totals.books.add(books)
     totals.census.count(supporter.state)
     if supporter.log.has_opted_out { totals.opted_out += 1 }
     if supporter.is_worn_out() { totals.worn_out += 1 }
   }
 
   @supporters += 1
+  net
 }
 
 pub fn Outcome.add(edit self, other: Outcome) {

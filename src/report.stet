@@ -2,7 +2,8 @@
 import unicode { Align }
 import ./outcome { Outcome, year_count }
 import ./plan { Money, Percent, Plan, as_assumed }
-import ./study { Study, TippingPoint }
+import ./scores { Scores }
+import ./study { Study, TippingPoint, constant_leader }
 
 // `outcomes` has one for each calendar, under the plan's own fatigue rates.
 pub fn text(plan: Plan, outcomes: [Outcome], study: Study) -> Text {
@@ -83,11 +84,21 @@ fn fatigue_table(plan: Plan, study: Study) -> Text {
     label = if trial.percent == as_assumed { "As assumed" } else { "{trial.percent}% of assumed" }
     var row: List<Text> = [label]
     for net in trial.scores.nets { row.push(money(net)) }
-    row.push(if trial.scores.leader() is some(at) { plan.calendars[at].name } else { "(tie)" })
+    row.push(leader_label(plan, trial.scores))
     rows.push(row)
   }
 
-  lay_out(rows)
+  var text = lay_out(rows)
+  if study.trials.any(trial => trial.scores.is_close) {
+    text.add("Close: the lead is small enough to be luck, so another seed could change it.\n")
+  }
+
+  text
+}
+
+fn leader_label(plan: Plan, scores: Scores) -> Text {
+  name = plan.calendars[scores.leader() else return "(tie)"].name
+  if scores.is_close { "{name} (close)" } else { name }
 }
 
 fn quoted_name(plan: Plan, calendar: Int) -> Text { "\"{plan.calendars[calendar].name}\"" }
@@ -99,7 +110,8 @@ fn verdict(plan: Plan, study: Study) -> List<Text> {
   var lines: List<Text> = ["VERDICT"]
   if scores.leader() is some(winner) {
     lead = money(scores.lead())
-    lines.push("With fatigue as assumed, {quoted_name(plan, winner)} wins by {lead}.")
+    caution = if scores.is_close { ", which could be luck" } else { "" }
+    lines.push("With fatigue as assumed, {quoted_name(plan, winner)} wins by {lead}{caution}.")
     lines.push(margin_for_error(plan, "lower", study.if_lower, lowest))
     lines.push(margin_for_error(plan, "higher", study.if_higher, highest))
   } else {
@@ -109,6 +121,9 @@ fn verdict(plan: Plan, study: Study) -> List<Text> {
   tests = "every fatigue test, from {lowest}% to {highest}% of assumed"
   if study.dependable is some(calendar) {
     lines.push("{quoted_name(plan, calendar)} is dependable: it leads in {tests}.")
+  } else if constant_leader(study.trials) is some(calendar) {
+    lines.push("{quoted_name(plan, calendar)} leads in {tests}.")
+    lines.push("No calendar is dependable, though, since a lead marked close could be luck.")
   } else {
     lines.push("No calendar is dependable: none leads in {tests}.")
   }

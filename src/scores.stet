@@ -1,8 +1,25 @@
 // Which calendar leads under one fatigue assumption.
+import ./noise { Noise }
 import ./plan { Money }
 
 // Calendars are known by their place in the plan.
-pub data Scores { nets: List<Money> }
+pub data Scores {
+  nets: List<Money>,
+  is_close: Bool = false,  // whether luck could explain the leader's margin over some rival
+}
+
+pub fn Scores.new(take nets: List<Money>, noise: Noise) -> Scores {
+  var scores = Scores { nets }
+  if scores.leader() is some(leader) {
+    for rival, net in scores.nets {
+      if rival != leader and noise.could_explain(leader, rival, scores.nets[leader] - net) {
+        scores.is_close = true
+      }
+    }
+  }
+
+  scores
+}
 
 pub spec fn beats_all(nets: [Money], calendar: Int) -> Bool {
   0 <= calendar < nets.size
@@ -38,3 +55,10 @@ expect Scores { nets: [-3, -7] }.leader() == 0
 expect Scores { nets: [7, 3, 7] }.leader() is none
 expect Scores { nets: [3, 3, 3.01] }.leader() == 2
 expect Scores { nets: [] }.leader() is none
+
+test "a lead is close if luck could explain it against any rival, and not just the second" {
+  var noise = Noise.new(3)
+  noise.record([0, 0, 50])
+  expect Scores.new([200, 199, 100], noise).is_close
+  expect not Scores.new([200, 199, 99], noise).is_close
+}

@@ -14,7 +14,7 @@ test "groups add up, each by its own rates" {
   var plan = quiet_plan(Group { ..quiet_group(), supporters: 70, starts_as: :monthly })
   plan.groups.push(Group { ..quiet_group(), supporters: 5, starts_as: :lapsed, opt_out: 1.0 })
   plan.calendars = [appeals("None", []), appeals("Yearly", [12])]
-  outcomes = simulate_plan(plan, 100)
+  outcomes = simulate_plan(plan, 100).outcomes
   expect outcomes[0].books() == Books { raised: 84_000 }
   expect outcomes[1].books() == Books { raised: 84_000, spent: 705, contacts: 705 }
   expect outcomes[1].net() == 83_295
@@ -25,7 +25,7 @@ test "groups add up, each by its own rates" {
 }
 
 test "everyone is in one state each month" {
-  for outcome in simulate_plan(small_example(), each(0, 100, 5000)) {
+  for outcome in simulate_plan(small_example(), each(0, 100, 5000)).outcomes {
     for month in outcome.months {
       expect plans.GivingState.all.sum(state => month.census.in_state(state)) == 120
     }
@@ -34,10 +34,11 @@ test "everyone is in one state each month" {
 
 test "a calendar's outcome doesn't depend on its place or its rivals" {
   plan = small_example()
-  outcomes = simulate_plan(plan, 100)
+  outcomes = simulate_plan(plan, 100).outcomes
   calendars = [plan.calendars[2], plan.calendars[0], plan.calendars[2]]
-  expect simulate_plan(Plan { ..plan, calendars }, 100) == [outcomes[2], outcomes[0], outcomes[2]]
-  expect simulate_plan(Plan { ..plan, seed: 2 }, 100) != outcomes
+  expect simulate_plan(Plan { ..plan, calendars }, 100).outcomes
+    == [outcomes[2], outcomes[0], outcomes[2]]
+  expect simulate_plan(Plan { ..plan, seed: 2 }, 100).outcomes != outcomes
 }
 
 test "gifts arrive at the stated rate" {
@@ -46,5 +47,14 @@ test "gifts arrive at the stated rate" {
   plan.calendars = [appeals("Twice", [6, 12])]
 
   // 20,000 appeals should bring 2,000 gifts of 50, with a standard deviation of 42 gifts.
-  expect 1870 * 50 < simulate_plan(plan, 100)[0].books().raised < 2130 * 50
+  expect 1870 * 50 < simulate_plan(plan, 100).outcomes[0].books().raised < 2130 * 50
+}
+
+test "two equally good calendars are seldom told apart" {
+  group = Group { ..quiet_group(), supporters: 50, response: 0.2, lapsed_response: 0.2 }
+  plan = Plan { ..quiet_plan(group), calendars: [appeals("May", [5]), appeals("June", [6])] }
+  clear_leads = List
+    .filled_by(100, seed => simulate_plan(Plan { ..plan, seed }, 100).scores())
+    .count(scores => scores.leader() is not none and not scores.is_close)
+  expect clear_leads <= 10  // About 5 are expected.
 }

@@ -13,9 +13,11 @@ pub type Study {
   pub readonly if_lower: TippingPoint? = none,
   pub readonly if_higher: TippingPoint? = none,
 }
-  // A calendar is called dependable only if it leads in every trial.
+  // A calendar is called dependable only if it leads in every trial, by more than luck.
   claim if @dependable is some(calendar) {
-    every trial in @trials { beats_all(trial.scores.nets, calendar) }
+    every trial in @trials {
+      beats_all(trial.scores.nets, calendar) and not trial.scores.is_close
+    }
   }
 
   // The search for a tipping point makes further trials, so finding one rules that out as well.
@@ -30,7 +32,10 @@ pub fn Study.new(percents: [Percent], run: pure fn(Percent) -> Scores) -> Study 
   var tested = Set.of(percents)
   tested.add(as_assumed)
   trials = tested.keys().sorted().map(percent => Trial { percent, scores: run(percent) })
-  if dependable_calendar(trials) is some(calendar) { return Study { trials, dependable: calendar } }
+  if constant_leader(trials) is some(calendar) {
+    is_close = trials.any(trial => trial.scores.is_close)
+    return Study { trials, dependable: if is_close { none } else { calendar } }
+  }
 
   downward = trials.filter(trial => trial.percent <= as_assumed).reversed()
   upward = trials.filter(trial => trial.percent >= as_assumed)
@@ -46,7 +51,8 @@ pub fn Study.assumed(self) -> read Trial {
   @trials.first_where(trial => trial.percent == as_assumed) else panic("it's always tried")
 }
 
-fn dependable_calendar(trials: [Trial]) -> Int? {
+// Returns the calendar that leads in every trial, however narrowly.
+pub fn constant_leader(trials: [Trial]) -> Int? {
   claim if result is some(calendar) {
     every trial in trials { beats_all(trial.scores.nets, calendar) }
   }

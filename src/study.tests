@@ -44,3 +44,9 @@ test "a winner can lose on both sides, and the nearer loss counts" {
   expect ends(study.if_lower) == (80, 79)
   expect ends(study.if_higher) == (130, 131)
 }
+
+test "a lead that could be luck isn't dependable" {
+  close_at = each(50, 100, 200)
+  study = Study.new([50, 200], percent => Scores { nets: [1, 0], is_close: percent == close_at })
+  expect constant_leader(study.trials) == 0 and study.dependable is none
+}
