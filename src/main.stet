@@ -1,4 +1,4 @@
-// goodwill PLAN
+// goodwill [--csv] PLAN
 //
 // Reads a plan and prints a report. This is the only module that uses files or streams.
 import cli
@@ -8,10 +8,12 @@ import ./plan as plans { Plan, as_assumed }
 import ./report
 import ./simulation { simulate_plan }
 import ./study { Study }
+import ./timeline
 
 // Compares appeal calendars by ten years of income and by the supporters they wear out.
 data Options {
   plan: cli.File,  // a JSON file of donor groups, rates, costs and calendars
+  csv: Bool,       // print each calendar's months as CSV, in place of the report
 }
 
 Options is cli.Cli { plan as "PLAN" }
@@ -29,7 +31,12 @@ fn main() -> u8 {
   options = cli.read<Options>("goodwill") catch e { return cli.report(e) }
   source = io.read(options.plan.path()) catch e { return report_error(2, "{e}") }
   plan = plans.read(source) catch e { return report_error(1, "{options.plan.text()}: {e.message}") }
-  output = compare(plan)
+  output = if options.csv {
+    timeline.text(plan, simulate_plan(plan, as_assumed).outcomes)
+  } else {
+    compare(plan)
+  }
+
   io.with_stdout(print => print(output)) catch e {
     return report_error(3, "the output is incomplete: {e.text()}")
   }

@@ -17,6 +17,13 @@ test "the example's report" with scenarios {
   })
 }
 
+test "--csv prints the months" with scenarios {
+  with_tool(() => {
+    lines = run_command("--csv example.json").stdout.lines()
+    expect lines.size == 1 + 3 * 120 and lines[1].starts_with("Every month,1,1,")
+  })
+}
+
 test "a bad plan exits with 1, and a bad command line with 2" with scenarios {
   with_tool(() => {
     write_file("bad.json", example.replace("[12]", "[13]"))
