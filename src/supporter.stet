@@ -48,6 +48,11 @@ pub type Supporter {
 
 // The same id gives the same person, whichever calendar they then meet.
 pub fn Supporter.new(plan: Plan, group: Group, id: Int, fatigue_percent: Percent) -> Supporter {
+  // Their cap is the lower of the charity's and their group's.
+  claim result.log.cap <= plan.yearly_cap
+  claim if group.yearly_cap is some(cap) { result.log.cap <= cap }
+  claim result.log.cap == plan.yearly_cap or result.log.cap == group.yearly_cap
+
   luck = Luck.new(plan.seed, id)
   generosity = personal_factor(plan.assumptions, luck.roll(:generosity))
   impatience = personal_factor(plan.assumptions, luck.roll(:patience))
@@ -79,8 +84,25 @@ fn scaled(amount: Amount, factor: F64) -> Money {
 
 pub fn Supporter.is_worn_out(self) -> Bool { @log.has_opted_out or @interest.is_worn_out() }
 
+// Whether `after` is `before`, followed by `count` contacts in `month`.
+spec fn is_extended(before: [Month], after: [Month], month: Month, count: Int) -> Bool {
+  count >= 0 and after.size == before.size + count and every at in 0..after.size {
+    after[at] == if at < before.size { before[at] } else { month }
+  }
+}
+
 // Steps through one month, and returns what it brought in and cost.
 pub fn Supporter.live(edit self, month: Month, schedule: Schedule) -> Books {
+  // After an opt-out, nothing is sent or paid for.
+  claim if old @log.has_opted_out {
+    @log.has_opted_out and result.contacts == 0 and result.spent == 0
+  }
+
+  // Every contact is logged under this month, so the log's cap covers them all.
+  claim @log.cap == old @log.cap
+  claim is_extended(old @log.months, @log.months, month, result.contacts)
+  claim if result.contacts == 0 { result.spent == 0 }
+
   var books = Books {}
   @interest.settle(@plan.assumptions.recovery)
   match @state {
