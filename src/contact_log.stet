@@ -13,7 +13,14 @@ pub type ContactLog {
   pub readonly cap: Cap,
   pub readonly has_opted_out: Bool = false,
   pub readonly months: List<Month> = [],  // the month of each contact, oldest first
+
+  // The contacts in the twelve months up to `counted_in`, kept so that a busy month counts just
+  // once.
+  counted_in: Month = 0,
+  recent: Int = 0,
 }
+  claim @recent == @months.count(month => month > @counted_in - 12)
+
   // No twelve months in a row hold more contacts than the cap.
   claim every start: Int { @months.count(month => start <= month < start + 12) <= @cap }
 
@@ -41,7 +48,13 @@ pub fn ContactLog.request(edit self, now: Month) -> Decision {
   claim if result == :over_cap { @months.count(month => month > now - 12) >= @cap }
 
   if @has_opted_out { return :opted_out }
-  if @months.count(month => month > now - 12) >= @cap { return :over_cap }
+  if now != @counted_in {
+    @counted_in = now
+    @recent = @months.count(month => month > now - 12)
+  }
+
+  if @recent >= @cap { return :over_cap }
   @months.push(now)
+  @recent += 1
   :sent
 }
