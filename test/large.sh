@@ -1,0 +1,42 @@
+#!/bin/sh
+# Runs the built program on the most supporters that a plan allows, and on the busiest calendar with
+# the largest amounts. The answers are worked out by hand.
+set -eu
+
+# Writes a plan in which everyone gives monthly and answers every appeal, and nobody tires.
+write_plan() {
+  supporters=$1
+  months=$2
+  cat > plan.json <<PLAN
+{
+  "yearly_cap": 366,
+  "fatigue_tests": [200],
+  "costs": { "appeal": 1, "monthly_ask": 0, "thank_you": 0, "payment_reminder": 0 },
+  "assumptions": { "spread": 0, "cancel": 0, "payment_failure": 0 },
+  "groups": [{
+    "name": "All", "supporters": $supporters, "starts_as": "monthly",
+    "gift": 1000000, "monthly_gift": 1000000,
+    "response": 1, "lapsed_response": 0, "monthly_response": 0, "opt_out": 0, "fatigue": 0
+  }],
+  "calendars": [
+    { "name": "Silent", "mailings": [] },
+    { "name": "Asking", "mailings": [{ "send": "appeal", "months": [$months] }] }
+  ]
+}
+PLAN
+}
+
+expect_text() {
+  grep -qF -- "$1" out || { echo "expected '$1', but got: $(tail -n 20 out)"; exit 1; }
+}
+
+write_plan 10000000 12
+"$PROGRAM" --csv plan.json > out
+expect_text 'Asking,10,12,20000000000000.00,10000000.00,19999990000000.00,10000000,0,0,10000000,0,0,0,0'
+
+# 31 appeals a month are 372 a year, of which the cap lets 366 through.
+months=$(for _ in $(seq 31); do seq 12; done | paste -sd, -)
+write_plan 1000 "$months"
+"$PROGRAM" plan.json > out
+expect_text '"Asking" wins by 3,659,996,340,000.00.'
+expect_text '"Asking" is dependable'
