@@ -19,3 +19,19 @@
 5. Net income is every gift less the cost of every contact that was sent, to the cent.
 6. The comparison is fair: every calendar meets the same supporters with the same luck, and the same
    plan and seed always give the same report.
+
+## Other rules that a user would notice
+- A cap is first come, first served, and keeps no room for December. Within a month, a payment
+  reminder goes first, and then the mailings in the plan's order. One that's held back isn't sent later.
+- A month's mailing lists are drawn up after its monthly payments and before its first mailing.
+- A new monthly gift is first paid the month after the ask. Missed payments aren't made up.
+- A monthly giver can answer an appeal with an extra gift, and stays a monthly giver.
+- A group that starts as `payment_failed` had its payments fail the month before year 1. The last
+  gifts of one that starts as `one_time` are spread evenly over the `lapse_after_months` before it.
+- The report's "Monthly" leaves out those with a failed payment, and its "Remaining" includes them.
+  "Remaining" also includes those who have opted out and haven't yet lapsed.
+- A lead is "close" if, against any rival, it's within two standard deviations of luck. So a plan
+  with only a handful of supporters never has a dependable calendar.
+- A tipping point is looked for only before the nearest test that the winner doesn't lead, on each
+  side. If the lead changes hands several times between two tests, just one change is reported.
+- A plan has to list at least one fatigue test other than 100, and its names have to differ.

@@ -1,4 +1,97 @@
 # goodwill
 
-Compares a charity's appeal calendars by ten years of income and by the supporters they wear out.
-examples/river-trust.json shows what a plan holds.
+Another appeal nearly always raises money this month, even when it costs supporters later. `goodwill`
+steps invented supporters through ten years of each of your contact calendars. It reports net income
+and who's left, and then how wrong your fatigue assumption must be to change the winner.
+
+    stet release -o out/goodwill
+    out/goodwill examples/river-trust.json
+    out/goodwill --csv examples/river-trust.json    # each calendar month by month, for a spreadsheet
+
+In [the example's report](examples/river-trust.txt), appealing every month nets the most in year 1
+and the least over ten years. It ends:
+
+    With fatigue as assumed, "Quarterly" wins by 68,222.35.
+    If fatigue is 25% lower (75% of assumed), "Every month" wins instead.
+    If fatigue is 18% higher (118% of assumed), "Year end only" wins instead.
+    No calendar is dependable: none leads in every fatigue test, from 25% to 400% of assumed.
+
+A calendar is **dependable** only if it has the highest net income in every fatigue test, by more
+than luck would explain. Results shift with the seed, and less so with more supporters. On four
+cores, the example takes under a second, and 20 seconds with a million supporters.
+
+It exits with 1 for a bad plan, 2 for a bad command line or an unreadable file, and 3 if output was
+lost.
+
+## The plan
+Start from a copy of [examples/river-trust.json](examples/river-trust.json). Rates run from 0 to 1,
+so 5% is 0.05. Amounts are in any one currency, up to 1,000,000. A setting is required unless it has
+a default, and an unknown one is refused.
+
+| Setting | Meaning | Default |
+|-|-|-|
+| `yearly_cap` | the most contacts, of any kind, that a person gets in any twelve months: 0 to 366 | |
+| `costs` | the cost of one `appeal`, `monthly_ask`, `thank_you` and `payment_reminder` | |
+| `groups` | donor groups, with up to 10,000,000 supporters in all | |
+| `calendars` | two or more, each with a `name` and a list of `mailings` | |
+| `assumptions` | rates that all groups share | see below |
+| `fatigue_tests` | percentages of every group's `fatigue` to try, besides 100 | 25, 50, 75, 125, 150, 200, 300, 400 |
+| `seed` | picks the invented supporters and their luck | 1 |
+
+| In a group | Meaning | Default |
+|-|-|-|
+| `name`, `supporters` | what it's called, and how many people it has | |
+| `starts_as` | a giving state: `one_time`, `monthly`, `payment_failed` or `lapsed` | `one_time` |
+| `gift`, `monthly_gift` | the average one-time gift and monthly payment | |
+| `response`, `lapsed_response` | the chance that an appeal brings a gift, before and after lapsing | |
+| `monthly_response` | the chance that a monthly ask starts a monthly gift | |
+| `opt_out` | the chance of opting out after a contact | |
+| `fatigue` | the share of their interest that each ask costs | |
+| `yearly_cap` | a cap for this group. The lower of the two caps holds | none |
+
+| In a mailing | Meaning | Default |
+|-|-|-|
+| `send` | `appeal`, `monthly_ask` or `thank_you` | |
+| `months` | 1 to 12, repeated every year. List a month twice to send it twice | |
+| `to` | the giving states that get it. Not for a `monthly_ask`, which goes to one-time givers | all |
+
+| In `assumptions` | Meaning | Default |
+|-|-|-|
+| `recovery` | how far interest moves back toward 1 each month | 0.03 |
+| `warmth` | how far a one-time gift or a thank-you moves it toward 2 | 0.04 |
+| `spread` | how far a person's gifts and fatigue may be above or below their group's | 0.5 |
+| `lapse_after_months` | the months without a gift after which a one-time giver has lapsed | 24 |
+| `cancel`, `payment_failure` | the chance each month that a monthly gift is canceled, or that it fails | 0.008, 0.02 |
+| `fix_with_reminder`, `fix_alone` | the chance of fixing a failed payment in a month with a reminder, and in one without | 0.6, 0.25 |
+
+## The model
+Everyone starts with an interest of 1. Their chances of giving, signing up and fixing a payment are
+multiplied by it, and their chances of opting out and canceling are divided by it. Each month:
+
+1. Interest moves back toward 1.
+2. A monthly giver pays, cancels and so lapses, or has a failed payment. That brings one reminder
+   the next month, and they lapse if it isn't fixed within three months.
+3. The month's mailings go out, except to those who have opted out or reached their cap. Each ask
+   then takes the `fatigue` share of their interest, and a thank-you or a reminder a quarter of that.
+   A one-time gift or a thank-you adds `warmth`. A lapsed supporter who gives has returned.
+4. A one-time giver who hasn't given for too long lapses.
+
+Every calendar meets the same people with the same luck. No new donors are recruited.
+
+## What's proved, and what's tested
+Proved, for every input:
+- Once a supporter has opted out, they stay opted out, and no later month counts a contact to them
+  or a mailing cost.
+- Every contact that's counted for a supporter is in their log, and no twelve months of a log hold
+  more than the lower of the charity's cap and their group's.
+- In each month of a calendar's results, the four giving states add up to the number of supporters
+  who were simulated. That those are just the plan's supporters is only tested.
+- The plan's fatigue and every one of `fatigue_tests` are tried, and a calendar is judged dependable
+  only if its net income is strictly the highest in them all. The report's wording is only tested.
+- The search for a tipping point ends on two trials at most one percent apart, with the winner
+  leading in one and not in the other.
+
+Only tested: the amounts, the moves between states and the changes in interest, which are compared
+to the cent with a plain version of the model on generated plans; that calendars get the same luck;
+the estimate of luck; reading a plan; the report and the CSV; and that the largest plans run.
+Overflow and indexes are checked at run time.
