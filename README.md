@@ -89,7 +89,7 @@ Proved, for every input:
 - The plan's fatigue and every one of `fatigue_tests` are tried, and a calendar is judged dependable
   only if its net income is strictly the highest in them all. The report's wording is only tested.
 - The search for a tipping point ends on two trials at most one percent apart, with the winner
-  leading in one and not in the other.
+  leading in one and not in the other. That it finds one when it should is only tested.
 
 Only tested: the amounts, the moves between states and the changes in interest, which are compared
 to the cent with a plain version of the model on generated plans; that calendars get the same luck;

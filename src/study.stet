@@ -25,9 +25,10 @@ pub type Study {
 
 // Tries the assumed fatigue and each of `percents`. `run` scores the calendars under one of them.
 pub fn Study.new(percents: [Percent], run: pure fn(Percent) -> Scores) -> Study {
-  // No assumption is skipped.
+  // No assumption is skipped, and each trial is run under its own.
   claim result.trials.any(trial => trial.percent == as_assumed)
   claim every percent in percents { result.trials.any(trial => trial.percent == percent) }
+  claim every trial in result.trials { trial.scores == run(trial.percent) }
 
   var tested = Set.of(percents)
   tested.add(as_assumed)
