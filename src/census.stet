@@ -10,10 +10,17 @@ pub type Census {
 }
   // Everyone is in exactly one giving state.
   claim @one_time + @monthly + @payment_failed + @lapsed == @supporters
+  claim @one_time >= 0 and @monthly >= 0 and @payment_failed >= 0 and @lapsed >= 0
 
-pub fn Census.new() -> Census { Census {} }
+pub fn Census.new() -> Census {
+  claim result.supporters == 0
+
+  Census {}
+}
 
 pub fn Census.in_state(self, state: GivingState) -> Int {
+  claim 0 <= result <= @supporters
+
   match state {
     :one_time => @one_time
     :monthly => @monthly
@@ -22,11 +29,17 @@ pub fn Census.in_state(self, state: GivingState) -> Int {
   }
 }
 
-pub fn Census.remaining(self) -> Int { @supporters - @lapsed }
+pub fn Census.remaining(self) -> Int {
+  claim result == @one_time + @monthly + @payment_failed
+
+  @supporters - @lapsed
+}
 
 pub fn Census.count(edit self, state: GivingState) {
   claim @supporters == old @supporters + 1
-  claim @in_state(state) == (old self).in_state(state) + 1
+  claim every other: GivingState {
+    @in_state(other) == (old self).in_state(other) + if other == state { 1 } else { 0 }
+  }
 
   @supporters += 1
   match state {
@@ -38,6 +51,10 @@ pub fn Census.count(edit self, state: GivingState) {
 }
 
 pub fn Census.add(edit self, other: Census) {
+  claim every state: GivingState {
+    @in_state(state) == (old self).in_state(state) + other.in_state(state)
+  }
+
   @supporters += other.supporters
   @one_time += other.one_time
   @monthly += other.monthly
