@@ -1,36 +1,14 @@
 // One invented supporter, and what happens to them in a month.
 import ./books { Books }
+import ./contact { Contact, bill, contact_for }
 import ./contact_log { ContactLog, Month }
 import ./interest { Interest }
 import ./luck { Luck }
-import ./plan { Amount, Assumptions, Costs, GivingState, Group, MailingKind, Money, Percent, Plan }
+import ./plan { Amount, Assumptions, GivingState, Group, MailingKind, Money, Percent, Plan }
 import ./schedule { Schedule }
 
 // A failed payment that isn't fixed within this many months ends the monthly gift.
 const months_to_fix = 3
-
-// `tiring` is the share of the supporter's fatigue that the contact brings.
-table Contact      | tiring: F64 {
-  appeal           | 1.0
-  monthly_ask      | 1.0
-  thank_you        | 0.25
-  payment_reminder | 0.25
-}
-
-table contact_for(mailing: MailingKind) -> Contact {
-  :appeal      => :appeal
-  :monthly_ask => :monthly_ask
-  :thank_you   => :thank_you
-}
-
-fn Contact.cost(self, costs: Costs) -> Amount {
-  match self {
-    :appeal => costs.appeal
-    :monthly_ask => costs.monthly_ask
-    :thank_you => costs.thank_you
-    :payment_reminder => costs.payment_reminder
-  }
-}
 
 pub type Supporter {
   plan: read Plan,
@@ -103,6 +81,10 @@ pub fn Supporter.live(edit self, month: Month, schedule: Schedule) -> Books {
   claim is_extended(old @log.months, @log.months, month, result.contacts)
   claim if result.contacts == 0 { result.spent == 0 }
 
+  // Each contact that was sent is paid for once, at the plan's price for its kind.
+  claim result.spent.units == bill(@log.kinds, @plan.costs) - bill(old @log.kinds, @plan.costs)
+  claim (old @log.kinds).is_prefix_of(@log.kinds)
+
   var books = Books {}
   @interest.settle(@plan.assumptions.recovery)
   match @state {
@@ -114,6 +96,8 @@ pub fn Supporter.live(edit self, month: Month, schedule: Schedule) -> Books {
   // The month's lists are drawn up once, so answering one mailing doesn't bring on another.
   mailings = schedule.mailings(month, @state)
   for at, mailing in mailings {
+    invariant books.spent.units == bill(@log.kinds, @plan.costs) - bill(old @log.kinds, @plan.costs)
+
     contact = contact_for(mailing)
 
     // A month's second appeal has the same luck in every calendar, whatever else is sent.
@@ -166,7 +150,11 @@ fn Supporter.chase_payment(edit self, month: Month, edit books: Books) {
 
 // Sends a contact if it's allowed, and returns whether it was sent.
 fn Supporter.contact(edit self, kind: Contact, month: Month, turn: Int, edit books: Books) -> Bool {
-  match @log.request(month) {
+  claim @log.kinds == if result { old @log.kinds + [kind] } else { old @log.kinds }
+  claim books.spent.units - bill(@log.kinds, @plan.costs)
+    == old books.spent.units - bill(old @log.kinds, @plan.costs)
+
+  match @log.request(kind, month) {
     :sent => {}
     :opted_out => return false
     :over_cap => {
