@@ -3,6 +3,10 @@ import ./plan { Calendar, GivingState, MailingKind }
 
 // A calendar, laid out so that it's quick to ask what one supporter is due in one month.
 pub type Schedule { due: List<List<MailingKind>> }
+  // Only one-time givers are asked to give monthly.
+  claim every at, mailings in @due {
+    if mailings.has(:monthly_ask) { at % GivingState.all.size == Int(GivingState.one_time) }
+  }
 
 fn slot(month: Int, state: GivingState) -> Int { month % 12 * GivingState.all.size + Int(state) }
 
@@ -20,5 +24,7 @@ pub fn Schedule.new(calendar: Calendar) -> Schedule {
 
 // The mailings are in the order of the plan, which decides who gets the last place under a cap.
 pub fn Schedule.mailings(self, month: Month, state: GivingState) -> [MailingKind] {
+  claim if result.has(:monthly_ask) { state == :one_time }
+
   @due[slot(month, state)]
 }

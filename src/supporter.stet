@@ -10,12 +10,14 @@ import ./schedule { Schedule }
 // A failed payment that isn't fixed within this many months ends the monthly gift.
 const months_to_fix = 3
 
+type Gift = Money where 0 <= it
+
 pub type Supporter {
   plan: read Plan,
   group: read Group,
   luck: Luck,
-  gift: Money,
-  monthly_gift: Money,
+  gift: Gift,
+  monthly_gift: Gift,
   fatigue: F64,
   last_gift_month: Int,     // negative for a gift before the first year
   failure_month: Int = -1,  // when their payment last failed
@@ -56,7 +58,7 @@ fn personal_factor(assumptions: Assumptions, roll: F64) -> F64 {
   1.0 + assumptions.spread * (2.0 * roll - 1.0)
 }
 
-fn scaled(amount: Amount, factor: F64) -> Money {
+fn scaled(amount: Amount, factor: F64) -> Gift {
   Money.units((F64(amount.units) * factor).round().to_int() else panic("a factor is at most 2"))
 }
 
@@ -67,6 +69,18 @@ spec fn is_extended(before: [Month], after: [Month], month: Month, count: Int) -
   count >= 0 and after.size == before.size + count and every at in 0..after.size {
     after[at] == if at < before.size { before[at] } else { month }
   }
+}
+
+// How many contacts of one kind they've been sent since they were `earlier`.
+spec fn Supporter.sent_since(self, earlier: Supporter, kind: Contact) -> Int {
+  @log.kinds.count_of(kind) - earlier.log.kinds.count_of(kind)
+}
+
+spec fn has_monthly_gift(state: GivingState) -> Bool { state is :monthly | :payment_failed }
+
+// The cents that a monthly gift has brought since they were `earlier`, in the same month.
+spec fn Supporter.payment_since(self, earlier: Supporter) -> Int {
+  if has_monthly_gift(earlier.state) and @state == :monthly { @monthly_gift.units } else { 0 }
 }
 
 // Steps through one month, and returns what it brought in and cost.
@@ -85,6 +99,26 @@ pub fn Supporter.live(edit self, month: Month, schedule: Schedule) -> Books {
   claim result.spent.units == bill(@log.kinds, @plan.costs) - bill(old @log.kinds, @plan.costs)
   claim (old @log.kinds).is_prefix_of(@log.kinds)
 
+  // All that's raised is the month's payment, and at most one gift for each appeal that was sent.
+  claim any gifts in 0..=@sent_since(old self, :appeal) {
+    result.raised.units == @payment_since(old self) + gifts * @gift.units
+  }
+
+  // A gift that keeps them from lapsing is in the books.
+  claim if @last_gift_month != old @last_gift_month {
+    result.raised.units >= @payment_since(old self) + @gift.units
+  }
+
+  // Their amounts and prices are the same in every month.
+  claim @gift == old @gift and @monthly_gift == old @monthly_gift and @plan.costs == old @plan.costs
+
+  // Nobody signs up without being asked, or returns without being sent an appeal.
+  claim if has_monthly_gift(@state) and not has_monthly_gift(old @state) {
+    @sent_since(old self, :monthly_ask) > 0
+  }
+
+  claim if old @state == :lapsed and @state != :lapsed { @sent_since(old self, :appeal) > 0 }
+
   var books = Books {}
   @interest.settle(@plan.assumptions.recovery)
   match @state {
@@ -95,7 +129,22 @@ pub fn Supporter.live(edit self, month: Month, schedule: Schedule) -> Books {
 
   // The month's lists are drawn up once, so answering one mailing doesn't bring on another.
   mailings = schedule.mailings(month, @state)
+  spec listed_as = @state
+  spec var gifts = 0
   for at, mailing in mailings {
+    invariant is_extended(old @log.months, @log.months, month, books.contacts)
+    invariant if @last_gift_month != old @last_gift_month { gifts > 0 or @gift == 0 }
+    invariant 0 <= gifts <= @sent_since(old self, :appeal)
+    invariant books.raised.units == @payment_since(old self) + gifts * @gift.units
+    invariant @gift == old @gift and @monthly_gift == old @monthly_gift
+    invariant @sent_since(old self, :monthly_ask) >= 0
+    invariant @state == listed_as
+      or (listed_as == :one_time and @state == :monthly and @sent_since(old self, :monthly_ask) > 0)
+      or (listed_as == :lapsed and @state == :one_time and @sent_since(old self, :appeal) > 0)
+    invariant if old @log.has_opted_out {
+      @log.has_opted_out and books.contacts == 0 and books.spent == 0
+    }
+
     invariant books.spent.units == bill(@log.kinds, @plan.costs) - bill(old @log.kinds, @plan.costs)
 
     contact = contact_for(mailing)
@@ -104,7 +153,9 @@ pub fn Supporter.live(edit self, month: Month, schedule: Schedule) -> Books {
     repeats = mailings[..at].count(earlier => earlier == mailing)
     turn = repeats * Contact.all.size + Int(contact)
     if @contact(contact, month, turn, edit books) {
+      spec raised = books.raised
       @answer(mailing, month, turn, edit books)
+      spec gifts += if books.raised == raised { 0 } else { 1 }
       @interest.fade(@fatigue * contact.tiring)  // An ask costs later, and not in its own answer.
     }
   }
@@ -113,6 +164,7 @@ pub fn Supporter.live(edit self, month: Month, schedule: Schedule) -> Books {
     @state = :lapsed
   }
 
+  prove books.raised.units == @payment_since(old self) + gifts * @gift.units
   books
 }
 
