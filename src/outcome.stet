@@ -67,17 +67,24 @@ pub fn Outcome.new() -> Outcome {
   Outcome { supporters: 0, months: List.filled(month_count, MonthTotals {}) }
 }
 
-// Steps one more supporter through all ten years, and returns the net income from them.
-pub fn Outcome.follow(edit self, take supporter: Supporter, schedule: Schedule) -> Money {
-  claim @supporters == old @supporters + 1
-
-  // Each month gains just what they did in it.
-  claim every month in 0..month_count {
+// Whether this is `before` with one more supporter, and each month has just what they did in it.
+pub spec fn Outcome.has_gained(
+  self,
+  before: Outcome,
+  start: Supporter,
+  schedule: Schedule,
+) -> Bool {
+  @supporters == before.supporters + 1 and every month in 0..month_count {
     every figure: Figure {
       @months[month].figure(figure)
-        == (old self).months[month].figure(figure) + share(old supporter, schedule, month, figure)
+        == before.months[month].figure(figure) + share(start, schedule, month, figure)
     }
   }
+}
+
+// Steps one more supporter through all ten years, and returns the net income from them.
+pub fn Outcome.follow(edit self, take supporter: Supporter, schedule: Schedule) -> Money {
+  claim @has_gained(old self, old supporter, schedule)
 
   var net: Money = 0
   for month in 0..month_count {
@@ -110,14 +117,17 @@ pub fn Outcome.follow(edit self, take supporter: Supporter, schedule: Schedule) 
   net
 }
 
-pub fn Outcome.add(edit self, other: Outcome) {
-  claim @supporters == old @supporters + other.supporters
-  claim every month in 0..month_count {
+pub spec fn Outcome.is_sum_of(self, a: Outcome, b: Outcome) -> Bool {
+  @supporters == a.supporters + b.supporters and every month in 0..month_count {
     every figure: Figure {
       @months[month].figure(figure)
-        == (old self).months[month].figure(figure) + other.months[month].figure(figure)
+        == a.months[month].figure(figure) + b.months[month].figure(figure)
     }
   }
+}
+
+pub fn Outcome.add(edit self, other: Outcome) {
+  claim @is_sum_of(old self, other)
 
   for month in 0..month_count { @months[month].add(other.months[month]) }
 

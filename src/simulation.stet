@@ -1,5 +1,7 @@
 // Runs every calendar on the same supporters, under one fatigue assumption.
 import parallel
+import ./contact_log { month_count }
+import ./life { Figure, share }
 import ./noise { Noise }
 import ./outcome { Outcome }
 import ./plan { Group, Money, Percent, Plan }
@@ -15,33 +17,90 @@ pub data Simulation {
   noise: Noise,
 }
 
-pub fn simulate_plan(plan: Plan, fatigue_percent: Percent) -> Simulation {
-  schedules = plan.calendars.map(calendar => Schedule.new(calendar))
-  empty = Simulation {
-    outcomes: List.filled(schedules.size, Outcome.new()),
-    noise: Noise.new(schedules.size),
+pub fn simulate_plan(plan: Plan, percent: Percent) -> Simulation {
+  // Every calendar's results count each of the plan's supporters once, and nobody else.
+  claim result.outcomes.size == plan.calendars.size
+  claim every at, calendar in plan.calendars {
+    covers(result.outcomes[at], plan, percent, Schedule.new(calendar), 0, headcount(plan.groups))
   }
 
-  parallel.fold(
-    plan.supporters(),
-    part_count,
-    empty,
-    (edit part, id) => part.follow(
-      Supporter.new(plan, group_of(plan, id), id, fatigue_percent),
-      schedules,
-    ),
-    (edit part, take later) => part.add(later),
-  )
+  schedules = plan.calendars.map(calendar => Schedule.new(calendar))
+  count = plan.supporters()
+
+  // A proof can't follow `parallel.fold`, so the parts are joined in a plain loop.
+  parts = parallel.filled_by(part_count, part => {
+    simulate_part(plan, percent, schedules, part_start(count, part), part_start(count, part + 1))
+  })
+
+  var whole = Simulation.new(schedules.size)
+  for done, part in parts {
+    invariant whole.outcomes.size == schedules.size
+    invariant every at, schedule in schedules {
+      covers(whole.outcomes[at], plan, percent, schedule, 0, part_start(count, done))
+    }
+
+    whole.add(part)
+  }
+
+  whole
+}
+
+fn part_start(count: Int, part: Int) -> Int { count * part / part_count }
+
+// Simulates the supporters numbered from `first` up to `end`.
+fn simulate_part(
+  plan: Plan,
+  percent: Percent,
+  schedules: [Schedule],
+  first: Int,
+  end: Int,
+) -> Simulation {
+  require 0 <= first <= end
+  claim result.outcomes.size == schedules.size
+  claim every at, schedule in schedules {
+    covers(result.outcomes[at], plan, percent, schedule, first, end)
+  }
+
+  var part = Simulation.new(schedules.size)
+  for id in first..end {
+    invariant part.outcomes.size == schedules.size
+    invariant every at, schedule in schedules {
+      covers(part.outcomes[at], plan, percent, schedule, first, id)
+    }
+
+    part.follow(Supporter.new(plan, group_of(plan, id), id, percent), schedules)
+  }
+
+  part
+}
+
+fn Simulation.new(calendar_count: Size) -> Simulation {
+  Simulation {
+    outcomes: List.filled(calendar_count, Outcome.new()),
+    noise: Noise.new(calendar_count),
+  }
 }
 
 // Each calendar gets its own copy of the same supporter.
 fn Simulation.follow(edit self, supporter: Supporter, schedules: [Schedule]) {
+  require schedules.size == @outcomes.size
+  claim @outcomes.size == old @outcomes.size
+  claim every at, schedule in schedules {
+    @outcomes[at].has_gained((old self).outcomes[at], supporter, schedule)
+  }
+
   var nets = List<Money>()
   for at, schedule in schedules { nets.push(@outcomes[at].follow(supporter, schedule)) }
   @noise.record(nets)
 }
 
 fn Simulation.add(edit self, other: Simulation) {
+  require other.outcomes.size == @outcomes.size
+  claim @outcomes.size == old @outcomes.size
+  claim every at, outcome in @outcomes {
+    outcome.is_sum_of((old self).outcomes[at], other.outcomes[at])
+  }
+
   for at, outcome in other.outcomes { @outcomes[at].add(outcome) }
   @noise.add(other.noise)
 }
@@ -52,6 +111,11 @@ pub fn Simulation.scores(self) -> Scores {
 
 // Supporters are numbered from 0, one group after another.
 fn group_of(plan: Plan, id: Int) -> read Group {
+  // Each group has as many of the numbers as it has supporters.
+  claim every at, group in plan.groups {
+    if 0 <= id - headcount(plan.groups[..at]) < group.supporters { identical(result, group) }
+  }
+
   var end = 0
   for group in plan.groups {
     end += group.supporters
@@ -59,4 +123,33 @@ fn group_of(plan: Plan, id: Int) -> read Group {
   }
 
   panic("every id is in a group")
+}
+
+spec fn headcount(groups: [Group]) -> Int { groups.sum(group => group.supporters) }
+
+// Whether each of an outcome's figures is the total over the supporters from `first` up to `end`.
+spec fn covers(
+  outcome: Outcome,
+  plan: Plan,
+  percent: Percent,
+  schedule: Schedule,
+  first: Int,
+  end: Int,
+) -> Bool {
+  outcome.supporters == end - first and every month in 0..month_count {
+    every figure: Figure {
+      outcome.months[month].figure(figure) == range_list(first, end).sum(id => {
+        if 0 <= id <= Int.max_value() and person(plan, id, percent) is some(start) {
+          share(start, schedule, month, figure)
+        } else {
+          0
+        }
+      })
+    }
+  }
+}
+
+// Only claims call this. The result is optional because a proof takes it as none after a panic.
+fn person(plan: Plan, id: Int, percent: Percent) -> Supporter? {
+  Supporter.new(plan, group_of(plan, id), id, percent)
 }

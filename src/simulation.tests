@@ -24,6 +24,18 @@ test "groups add up, each by its own rates" {
   expect end.census.remaining() == 70 and end.opted_out == 5 and end.worn_out == 5
 }
 
+test "each group keeps its size, wherever the parts of the work begin and end" {
+  sizes = [each(1, 31, 32, 33), 1, each(1, 30, 64)]
+  states: List<plans.GivingState> = [:monthly, :payment_failed, :lapsed]
+  var plan = Plan { ..quiet_plan(quiet_group()), groups: [], calendars: [appeals("None", [])] }
+  for at, supporters in sizes {
+    plan.groups.push(Group { ..quiet_group(), supporters, starts_as: states[at] })
+  }
+
+  census = simulate_plan(plan, 100).outcomes[0].months[0].census
+  expect states.map(state => census.in_state(state)) == sizes and census.one_time == 0
+}
+
 test "everyone is in one state each month" {
   for outcome in simulate_plan(small_example(), each(0, 100, 5000)).outcomes {
     for month in outcome.months {

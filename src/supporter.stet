@@ -28,6 +28,11 @@ pub type Supporter {
 
 // The same id gives the same person, whichever calendar they then meet.
 pub fn Supporter.new(plan: Plan, group: Group, id: Int, fatigue_percent: Percent) -> Supporter {
+  // They start as their group does, and live by its rates and the plan's.
+  claim identical(result.group, group) and identical(result.plan, plan)
+  claim result.state == group.starts_as
+  claim result.log.months.is_empty() and not result.log.has_opted_out
+
   // Their cap is the lower of the charity's and their group's.
   claim result.log.cap <= plan.yearly_cap
   claim if group.yearly_cap is some(cap) { result.log.cap <= cap }
@@ -109,8 +114,9 @@ pub fn Supporter.live(edit self, month: Month, schedule: Schedule) -> Books {
     result.raised.units >= @payment_since(old self) + @gift.units
   }
 
-  // Their amounts and prices are the same in every month.
-  claim @gift == old @gift and @monthly_gift == old @monthly_gift and @plan.costs == old @plan.costs
+  // They stay the same person, in the same group.
+  claim @gift == old @gift and @monthly_gift == old @monthly_gift and @luck == old @luck
+  claim identical(@group, old @group) and identical(@plan, old @plan)
 
   // Nobody signs up without being asked, or returns without being sent an appeal.
   claim if has_monthly_gift(@state) and not has_monthly_gift(old @state) {
