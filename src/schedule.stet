@@ -3,6 +3,8 @@ import ./plan { Calendar, GivingState, MailingKind }
 
 // A calendar, laid out so that it's quick to ask what one supporter is due in one month.
 pub type Schedule { due: List<List<MailingKind>> }
+  claim @due.size == 12 * GivingState.all.size
+
   // Only one-time givers are asked to give monthly.
   claim every at, mailings in @due {
     if mailings.has(:monthly_ask) { at % GivingState.all.size == Int(GivingState.one_time) }

@@ -70,7 +70,7 @@ fn scaled(amount: Amount, factor: F64) -> Gift {
 pub fn Supporter.is_worn_out(self) -> Bool { @log.has_opted_out or @interest.is_worn_out() }
 
 // Whether `after` is `before`, followed by `count` contacts in `month`.
-spec fn is_extended(before: [Month], after: [Month], month: Month, count: Int) -> Bool {
+pub spec fn is_extended(before: [Month], after: [Month], month: Month, count: Int) -> Bool {
   count >= 0 and after.size == before.size + count and every at in 0..after.size {
     after[at] == if at < before.size { before[at] } else { month }
   }
