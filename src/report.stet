@@ -3,7 +3,7 @@ import unicode { Align }
 import ./outcome { Outcome, year_count }
 import ./plan { Money, Percent, Plan, as_assumed }
 import ./scores { Scores }
-import ./study { Study, TippingPoint, constant_leader }
+import ./study { Side, Study, constant_leader }
 
 // `outcomes` has one for each calendar, under the plan's own fatigue rates.
 pub fn text(plan: Plan, outcomes: [Outcome], study: Study) -> Text {
@@ -112,8 +112,7 @@ fn verdict(plan: Plan, study: Study) -> List<Text> {
     lead = money(scores.lead())
     caution = if scores.is_close { ", which could be luck" } else { "" }
     lines.push("With fatigue as assumed, {quoted_name(plan, winner)} wins by {lead}{caution}.")
-    lines.push(margin_for_error(plan, "lower", study.if_lower, lowest))
-    lines.push(margin_for_error(plan, "higher", study.if_higher, highest))
+    for side in Side.all { lines.push(margin_for_error(plan, study, side)) }
   } else {
     lines.push("With fatigue as assumed, the top calendars tie.")
   }
@@ -132,17 +131,30 @@ fn verdict(plan: Plan, study: Study) -> List<Text> {
 }
 
 // Says how wrong the fatigue assumption must be, in one direction, to change the winner.
-fn margin_for_error(plan: Plan, direction: Str, point: TippingPoint?, furthest: Percent) -> Text {
-  if point is some(found) {
+fn margin_for_error(plan: Plan, study: Study, side: Side) -> Text {
+  // Each tipping point is reported on its own side, with the fatigue that it was found at.
+  claim if side == :lower and study.if_lower is some(point) {
+    lost = point.lost.percent
+    result.starts_with("If fatigue is {as_assumed - lost}% lower ({lost}% of assumed), ")
+  }
+
+  claim if side == :higher and study.if_higher is some(point) {
+    lost = point.lost.percent
+    result.starts_with("If fatigue is {lost - as_assumed}% higher ({lost}% of assumed), ")
+  }
+
+  if study.tipping_point(side) is some(found) {
     change = match found.lost.scores.leader() {
       some(calendar) => "{quoted_name(plan, calendar)} wins instead"
       none => "the top calendars tie"
     }
 
-    error = (found.lost.percent - as_assumed).abs()
-    return "If fatigue is {error}% {direction} ({found.lost.percent}% of assumed), {change}."
+    error = side.distance(found.lost.percent)
+    return "If fatigue is {error}% {side.name} ({found.lost.percent}% of assumed), {change}."
   }
 
-  if furthest == as_assumed { return "No {direction} fatigue was tested." }
-  "It still wins if fatigue is {(furthest - as_assumed).abs()}% {direction}, the furthest tested."
+  furthest =
+    study.trials.map(trial => side.distance(trial.percent)).max() else panic("100% is tried")
+  if furthest == 0 { return "No {side.name} fatigue was tested." }
+  "It still wins if fatigue is {furthest}% {side.name}, the furthest tested."
 }
