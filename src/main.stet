@@ -7,7 +7,7 @@ import system
 import ./plan as plans { Plan, as_assumed }
 import ./report
 import ./simulation { simulate_plan }
-import ./study { Study }
+import ./study { study_plan }
 import ./timeline
 
 // Compares appeal calendars by ten years of income and by the supporters they wear out.
@@ -19,8 +19,7 @@ data Options {
 Options is cli.Cli { plan as "PLAN" }
 
 fn compare(plan: Plan) -> Text {
-  study = Study.new(plan.fatigue_tests, percent => simulate_plan(plan, percent).scores())
-  report.text(plan, simulate_plan(plan, as_assumed).outcomes, study)
+  report.text(plan, simulate_plan(plan, as_assumed).outcomes, study_plan(plan))
 }
 
 fn report_error(exit_code: u8, message: Str) -> u8 {

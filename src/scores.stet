@@ -9,9 +9,23 @@ pub data Scores {
 }
 
 pub fn Scores.new(take nets: List<Money>, noise: Noise) -> Scores {
+  claim result.nets == old nets
+
+  // A lead is close just when luck could explain it against some rival.
+  claim result.is_close
+    == (result.leader() is some(leader) and any rival in 0..result.nets.size {
+      rival != leader
+        and noise.could_explain(leader, rival, result.nets[leader] - result.nets[rival])
+    })
+
   var scores = Scores { nets }
   if scores.leader() is some(leader) {
     for rival, net in scores.nets {
+      invariant scores.is_close == any earlier in 0..rival {
+        earlier != leader
+          and noise.could_explain(leader, earlier, scores.nets[leader] - scores.nets[earlier])
+      }
+
       if rival != leader and noise.could_explain(leader, rival, scores.nets[leader] - net) {
         scores.is_close = true
       }
@@ -44,6 +58,14 @@ pub fn Scores.leader(self) -> Int? {
 // Returns how far the best net income is above the next.
 pub fn Scores.lead(self) -> Money {
   require @nets.size >= 2
+  claim if @leader() is some(leader) {
+    every rival, net in @nets {
+      rival == leader or net.units + result.units <= @nets[leader].units
+    }
+      and any rival, net in @nets {
+        rival != leader and net.units + result.units == @nets[leader].units
+      }
+  }
 
   ranked = @nets.sorted()
   ranked[ranked.size - 1] - ranked[ranked.size - 2]

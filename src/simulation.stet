@@ -3,7 +3,7 @@ import parallel
 import ./contact_log { month_count }
 import ./life { Figure, share }
 import ./noise { Noise }
-import ./outcome { Outcome }
+import ./outcome { Outcome, net_cents }
 import ./plan { Group, Money, Percent, Plan }
 import ./schedule { Schedule }
 import ./scores { Scores }
@@ -106,6 +106,10 @@ fn Simulation.add(edit self, other: Simulation) {
 }
 
 pub fn Simulation.scores(self) -> Scores {
+  // Calendars are scored by ten years of net income.
+  claim result.nets.size == @outcomes.size
+  claim every at, outcome in @outcomes { result.nets[at].units == net_cents(outcome.months) }
+
   Scores.new(@outcomes.map(outcome => outcome.net()), @noise)
 }
 

@@ -1,6 +1,7 @@
 // Varies the fatigue assumption, to see whether the winner depends on it.
-import ./plan { Percent, as_assumed }
+import ./plan { Percent, Plan, as_assumed }
 import ./scores { Scores, beats_all }
+import ./simulation { simulate_plan }
 
 pub data Trial { percent: Percent, scores: Scores }
 
@@ -80,6 +81,30 @@ spec fn is_tipping_point(point: TippingPoint, side: Side, trials: [Trial], winne
       side.distance(trial.percent) > held and not beats_all(trial.scores.nets, winner)
     }
 }
+
+pub fn study_plan(plan: Plan) -> Study {
+  // Each of the plan's tests is tried, by simulating the plan under that very fatigue.
+  claim every percent in plan.fatigue_tests { result.trials.any(trial => trial.percent == percent) }
+  claim every trial in result.trials { trial.scores == scores_under(plan, trial.percent) }
+  claim every side: Side {
+    if result.tipping_point(side) is some(point) {
+      point.held.scores == scores_under(plan, point.held.percent)
+        and point.lost.scores == scores_under(plan, point.lost.percent)
+    }
+  }
+
+  // No other calendar nets as much as a dependable one, under any of the plan's assumptions.
+  claim if result.dependable is some(calendar) {
+    beats_all(scores_under(plan, as_assumed).nets, calendar)
+      and every percent in plan.fatigue_tests {
+        beats_all(scores_under(plan, percent).nets, calendar)
+      }
+  }
+
+  Study.new(plan.fatigue_tests, percent => scores_under(plan, percent))
+}
+
+fn scores_under(plan: Plan, percent: Percent) -> Scores { simulate_plan(plan, percent).scores() }
 
 // Tries the assumed fatigue and each of `percents`. `run` scores the calendars under one of them.
 pub fn Study.new(percents: [Percent], run: pure fn(Percent) -> Scores) -> Study {
