@@ -1,10 +1,8 @@
 // A slow, plain version of the rules in README.md, compared with the simulation on generated plans.
 // It shares only the plan's types and the dice with the real code.
-import random
 import ./luck { Luck }
-import ./plan {
-  Assumptions, Calendar, Costs, GivingState, Group, Mailing, MailingKind, Money, MonthOfYear, Plan,
-}
+import ./plan { Calendar, GivingState, Group, Money, Percent, Plan }
+import ./random_plans { any_plan }
 import ./simulation { simulate_plan }
 
 data Event { month: Int, cents: Int }
@@ -117,94 +115,122 @@ fn diary_of(plan: Plan, group: Group, calendar: Calendar, id: Int, percent: Int)
 
 fn whole(number: F64) -> Int { number.floor().to_int() else panic("it's small") }
 
-fn cents_in(events: [Event], month: Int) -> Int {
-  events.filter(event => event.month == month).sum(event => event.cents)
+// One calendar's totals in one month. Money is in cents.
+pub data PlainMonth {
+  raised: Int = 0,
+  spent: Int = 0,
+  contacts: Int = 0,
+  held_back: Int = 0,
+  in_state: [Int; 4] = [0; 4],  // in the order of GivingState
+  opted_out: Int = 0,
+  worn_out: Int = 0,
 }
 
-// Mostly middling rates, so that lives are eventful, and sometimes the extremes.
-fn any_rate(edit rng: random.Rng, usual_limit: F64) -> F64 {
-  match rng.below(10) {
-    0 => 0.0
-    1 => 1.0
-    else => rng.float() * usual_limit
-  }
-}
+// `nets` has the cents that each supporter brought in.
+pub data PlainOutcome { months: List<PlainMonth>, nets: List<Int> }
 
-fn any_plan(seed: Int) -> Plan {
-  var rng = random.new(seed)
-  var groups = List<Group>(), mailings = List<Mailing>()
-  for _ in 0..2 {
-    groups.push(Group {
-      name: "Group",
-      supporters: rng.between(1, 2),
-      starts_as: GivingState.all[rng.below(4)],
-      gift: Money.units(rng.below(9999)),
-      monthly_gift: Money.units(rng.below(999)),
-      response: any_rate(edit rng, 0.5),
-      lapsed_response: any_rate(edit rng, 0.3),
-      monthly_response: any_rate(edit rng, 0.5),
-      opt_out: any_rate(edit rng, 0.02),
-      fatigue: any_rate(edit rng, 0.1),
-      yearly_cap: if rng.chance(0.5) { rng.below(12) } else { none },
-    })
-  }
-
-  for _ in 0..rng.below(7) {
-    send = MailingKind.all[rng.below(3)]
-    months = List.filled_by(rng.below(7), _ => MonthOfYear(rng.between(1, 12)))
-    is_open = send == :monthly_ask or rng.chance(0.5)
-    mailings.push(Mailing {
-      send,
-      months,
-      to: if is_open { none } else { rng.sample(GivingState.all, 2) },
-    })
-  }
-
-  Plan {
-    seed,
-    yearly_cap: rng.below(20),
-    costs: Costs { appeal: 0.83, monthly_ask: 1.37, thank_you: 0.59, payment_reminder: 1.01 },
-    assumptions: Assumptions {
-      recovery: any_rate(edit rng, 0.2),
-      warmth: any_rate(edit rng, 0.2),
-      spread: any_rate(edit rng, 1.0),
-      lapse_after_months: rng.between(1, 30),
-      cancel: any_rate(edit rng, 0.05),
-      payment_failure: any_rate(edit rng, 0.3),
-      fix_with_reminder: any_rate(edit rng, 0.8),
-      fix_alone: any_rate(edit rng, 0.4),
-    },
-    groups,
-    calendars: [Calendar { name: "Any", mailings }],
-  }
-}
-
-test "every month matches the plain version, to the cent" (seed: Int, percent: u8) {
-  plan = any_plan(seed)
-  var diaries = List<Diary>()
+fn plain_outcome(plan: Plan, calendar: Calendar, percent: Int) -> PlainOutcome {
+  var months = List.filled(120, PlainMonth {}), nets = List<Int>()
   for group in plan.groups {
     for _ in 0..group.supporters {
-      diaries.push(diary_of(plan, group, plan.calendars[0], diaries.size, percent))
+      diary = diary_of(plan, group, calendar, nets.size, percent)
+      nets.push(diary.gifts.sum(gift => gift.cents) - diary.contacts.sum(sent => sent.cents))
+      for gift in diary.gifts { months[gift.month].raised += gift.cents }
+      for month in diary.held_back { months[month].held_back += 1 }
+      for sent in diary.contacts {
+        months[sent.month].spent += sent.cents
+        months[sent.month].contacts += 1
+      }
+
+      for month in 0..120 {
+        months[month].in_state[Int(diary.states[month])] += 1
+        if diary.opt_out_month <= month { months[month].opted_out += 1 }
+        if diary.worn_out[month] { months[month].worn_out += 1 }
+      }
     }
   }
 
-  outcome = simulate_plan(plan, percent).outcomes[0]
-  var net = 0
-  for month, totals in outcome.months {
-    raised = diaries.sum(diary => cents_in(diary.gifts, month))
-    spent = diaries.sum(diary => cents_in(diary.contacts, month))
-    net += raised - spent
-    expect totals.books.raised.units == raised and totals.books.spent.units == spent
-    expect totals.books.contacts
-      == diaries.sum(diary => diary.contacts.count(sent => sent.month == month))
-    expect totals.books.held_back
-      == diaries.sum(diary => diary.held_back.count(held => held == month))
-    expect totals.opted_out == diaries.count(diary => diary.opt_out_month <= month)
-    expect totals.worn_out == diaries.count(diary => diary.worn_out[month])
-    for state in GivingState.all {
-      expect totals.census.in_state(state) == diaries.count(diary => diary.states[month] == state)
+  PlainOutcome { months, nets }
+}
+
+// Every calendar, under one fatigue assumption.
+pub data PlainTrial { percent: Int, outcomes: List<PlainOutcome> }
+
+pub fn plain_trial(plan: Plan, percent: Int) -> PlainTrial {
+  PlainTrial {
+    percent,
+    outcomes: plan.calendars.map(calendar => plain_outcome(plan, calendar, percent)),
+  }
+}
+
+pub fn PlainTrial.nets(self) -> List<Int> { @outcomes.map(outcome => outcome.nets.sum()) }
+
+pub fn PlainTrial.leader(self) -> Int? {
+  nets = @nets()
+  nets.find_where(net => nets.count(other => other >= net) == 1)
+}
+
+// A gap is within two standard deviations if its square is within four variances. That needs no
+// floats, so this is exact.
+pub fn PlainTrial.is_close(self) -> Bool {
+  leader = @leader() else return false
+  for rival, outcome in @outcomes {
+    var gap = i128(0), variance = i128(0)
+    for id, net in outcome.nets {
+      difference = i128(@outcomes[leader].nets[id] - net)
+      gap += difference
+      variance += difference * difference
+    }
+
+    if rival != leader and gap * gap <= 4 * variance { return true }
+  }
+
+  false
+}
+
+fn expect_same_as_plain(plan: Plan, percent: Percent) {
+  plain = plain_trial(plan, percent)
+  simulation = simulate_plan(plan, percent)
+  expect simulation.outcomes.size == plain.outcomes.size
+  for at, outcome in simulation.outcomes {
+    for month, totals in outcome.months {
+      census = totals.census
+      expect plain.outcomes[at].months[month] == PlainMonth {
+        raised: totals.books.raised.units,
+        spent: totals.books.spent.units,
+        contacts: totals.books.contacts,
+        held_back: totals.books.held_back,
+        in_state: [census.one_time, census.monthly, census.payment_failed, census.lapsed],
+        opted_out: totals.opted_out,
+        worn_out: totals.worn_out,
+      }
     }
   }
 
-  expect outcome.net().units == net
+  scores = simulation.scores()
+  expect scores.nets.map(net => net.units) == plain.nets()
+  expect scores.leader() == plain.leader() and scores.is_close == plain.is_close()
+}
+
+test "every month matches the plain version, to the cent" (seed: Int, percent: Percent) {
+  expect_same_as_plain(any_plan(seed), percent)
+}
+
+test "the plain version agrees at every default fatigue test, on leads of each kind" {
+  var ties = 0, close_leads = 0, clear_leads = 0
+  for seed in 0..50 {
+    for percent in [0, 25, 50, 75, 100, 125, 150, 200, 300, 400, Int.max_value()] {
+      expect_same_as_plain(any_plan(seed), percent)
+      scores = simulate_plan(any_plan(seed), percent).scores()
+      if scores.leader() is none {
+        ties += 1
+      } else if scores.is_close {
+        close_leads += 1
+      } else {
+        clear_leads += 1
+      }
+    }
+  }
+
+  expect ties >= 10 and close_leads >= 10 and clear_leads >= 10
 }
