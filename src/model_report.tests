@@ -1,0 +1,244 @@
+// Reads back what the command prints for generated plans, and checks it against the plain model.
+// Nothing here comes from the report's own code, or from the search for a tipping point.
+import json
+import server/scenarios { run_command, write_file }
+import ./main
+import ./model { PlainMonth, PlainTrial, plain_trial }
+import ./plan { Group, Plan }
+import ./random_plans { any_plan }
+import ./samples { appeals, quiet_group, quiet_plan }
+
+fn printed(plan: Plan, arguments: Str) -> Text {
+  write_file("plan.json", json.encode(plan))
+  run = run_command(arguments)
+  expect run.exit_code == 0 and run.stderr == ""
+  run.stdout
+}
+
+fn money(cents: Int) -> Text {
+  whole = (cents.abs() / 100).with_commas()
+  "{if cents < 0 { "-" } else { "" }}{whole}.{(cents.abs() % 100).zero_pad(2)}"
+}
+
+fn net(months: [PlainMonth]) -> Int { months.sum(month => month.raised - month.spent) }
+
+// A section's lines, with " | " in place of the padding between cells.
+fn rows_of(section: Str) -> List<Text> {
+  section.lines().map(line => {
+    line.split_text("  ").map(cell => cell.trim()).filter(cell => cell != "").join(" | ")
+  })
+}
+
+fn income_rows(plan: Plan, assumed: PlainTrial) -> List<Text> {
+  var rows: List<Text> = [
+    "INCOME | Raised | Mailing cost | Net income | Net in year 1 | Net in year 10",
+  ]
+  for at, outcome in assumed.outcomes {
+    cells = [
+      outcome.months.sum(month => month.raised),
+      outcome.months.sum(month => month.spent),
+      outcome.nets.sum(),
+      net(outcome.months[..12]),
+      net(outcome.months[108..]),
+    ]
+    rows.push("{plan.calendars[at].name} | {cells.map(cents => money(cents)).join(" | ")}")
+  }
+
+  rows
+}
+
+fn supporter_rows(plan: Plan, assumed: PlainTrial) -> List<Text> {
+  var rows: List<Text> = [
+    "SUPPORTERS | Remaining | Monthly | Lapsed | Opted out | Worn out | Contacts | Held back",
+  ]
+  for at, outcome in assumed.outcomes {
+    end = outcome.months[119]
+    [one_time, monthly, payment_failed, lapsed] = end.in_state
+    cells = [
+      one_time + monthly + payment_failed,
+      monthly,
+      lapsed,
+      end.opted_out,
+      end.worn_out,
+      outcome.months.sum(month => month.contacts),
+      outcome.months.sum(month => month.held_back),
+    ]
+    rows.push("{plan.calendars[at].name} | {cells.map(count => count.with_commas()).join(" | ")}")
+  }
+
+  rows
+}
+
+fn fatigue_rows(plan: Plan, trials: [PlainTrial]) -> List<Text> {
+  names = plan.calendars.map(calendar => "{calendar.name}")
+  var rows: List<Text> = ["NET INCOME BY FATIGUE | {names.join(" | ")} | Leader"]
+  for trial in trials {
+    label = if trial.percent == 100 { "As assumed" } else { "{trial.percent}% of assumed" }
+    nets = trial.nets().map(cents => money(cents)).join(" | ")
+    leader = if trial.leader() is some(at) { names[at] } else { "(tie)" }
+    rows.push("{label} | {nets} | {leader}{if trial.is_close() { " (close)" } else { "" }}")
+  }
+
+  if trials.any(trial => trial.is_close()) {
+    rows.push("Close: the lead is small enough to be luck, so another seed could change it.")
+  }
+
+  rows
+}
+
+fn quoted(plan: Plan, calendar: Int) -> Text { "\"{plan.calendars[calendar].name}\"" }
+
+// `trials` start at the assumed fatigue, and move away from it on one side. The lead may change
+// hands more than once, so this takes the printed tipping point and checks that it is one.
+fn expect_margin(line: Str, plan: Plan, trials: [PlainTrial], side: Str, step: Int) {
+  winner = trials[0].leader()
+  first_loss = trials.find_where(trial => trial.leader() != winner) else {
+    furthest = (trials[trials.size - 1].percent - 100) * step
+    expect line
+      == if furthest == 0 {
+        "No {side} fatigue was tested."
+      } else {
+        "It still wins if fatigue is {furthest}% {side}, the furthest tested."
+      }
+
+    return
+  }
+
+  expect line.starts_with("If fatigue is ")
+  error = line.trim_prefix("If fatigue is ").cut('%').0.to_int() else panic("it has a number")
+  percent = 100 + error * step
+  expect trials[first_loss - 1].percent * step < percent * step <= trials[first_loss].percent * step
+  expect plain_trial(plan, percent - step).leader() == winner
+
+  leader = plain_trial(plan, percent).leader()
+  expect leader != winner
+  change = if leader is some(at) {
+    "{quoted(plan, at)} wins instead"
+  } else {
+    "the top calendars tie"
+  }
+
+  expect line == "If fatigue is {error}% {side} ({percent}% of assumed), {change}."
+}
+
+fn expect_verdict(lines: [Text], plan: Plan, trials: [PlainTrial]) {
+  downward = trials.filter(trial => trial.percent <= 100).reversed()
+  upward = trials.filter(trial => trial.percent >= 100)
+  assumed = upward[0]
+  lowest = downward[downward.size - 1].percent
+  tests = "every fatigue test, from {lowest}% to {upward[upward.size - 1].percent}% of assumed"
+  none_leads = "No calendar is dependable: none leads in {tests}."
+  winner = assumed.leader() else {
+    expect lines == ["VERDICT", "With fatigue as assumed, the top calendars tie.", none_leads]
+    return
+  }
+
+  name = quoted(plan, winner)
+  ranked = assumed.nets().sorted().reversed()
+  caution = if assumed.is_close() { ", which could be luck" } else { "" }
+  lead = money(ranked[0] - ranked[1])
+  expect lines[..2] == ["VERDICT", "With fatigue as assumed, {name} wins by {lead}{caution}."]
+  expect_margin(lines[2], plan, downward, "lower", -1)
+  expect_margin(lines[3], plan, upward, "higher", 1)
+  if trials.any(trial => trial.leader() != winner) {
+    expect lines[4..] == [none_leads]
+  } else if trials.any(trial => trial.is_close()) {
+    expect lines[4..] == [
+      "{name} leads in {tests}.",
+      "No calendar is dependable, though, since a lead marked close could be luck.",
+    ]
+  } else {
+    expect lines[4..] == ["{name} is dependable: it leads in {tests}."]
+  }
+}
+
+fn expect_report(report: Str, plan: Plan) {
+  sections = report.split_text("\n\n").map(section => rows_of(section))
+  expect sections.size == 5
+
+  assumed = plain_trial(plan, 100)
+  count = assumed.outcomes[0].nets.size
+  expect sections[0] == ["Ten years of {count} invented supporters (seed {plan.seed})"]
+  expect sections[1] == income_rows(plan, assumed)
+  expect sections[2][..sections[2].size - 2] == supporter_rows(plan, assumed)  // A legend follows.
+
+  var percents = plan.fatigue_tests.map(percent => Int(percent)) + [100]
+  percents.sort()
+  percents.dedup()
+  trials = percents.map(percent => plain_trial(plan, percent))
+  expect sections[3] == fatigue_rows(plan, trials)
+  expect_verdict(sections[4], plan, trials)
+}
+
+fn csv_lines(plan: Plan) -> List<Text> {
+  var lines: List<Text> = [
+    "calendar,year,month,raised,spent,net,contacts,held_back,"
+      + "one_time,monthly,payment_failed,lapsed,opted_out,worn_out",
+  ]
+  for at, outcome in plain_trial(plan, 100).outcomes {
+    for year in 1..=10 {
+      for month in 1..=12 {
+        totals = outcome.months[12 * year + month - 13]
+        amounts =
+          [totals.raised, totals.spent, net([totals])].map(cents => money(cents).replace(",", ""))
+        var counts: List<Int> = [totals.contacts, totals.held_back]
+        counts.extend(totals.in_state)
+        counts.extend([totals.opted_out, totals.worn_out])
+        cells = amounts + counts.map(count => "{count}")
+        lines.push("{plan.calendars[at].name},{year},{month},{cells.join(",")}")
+      }
+    }
+  }
+
+  lines
+}
+
+test "every figure and verdict in the report is the plain model's" (seed: Int) with scenarios {
+  plan = any_plan(seed)
+  scenarios.run(main.main, autostart: false, () => expect_report(printed(plan, "plan.json"), plan))
+}
+
+test "every cell of the CSV is the plain model's" (seed: Int) with scenarios {
+  plan = any_plan(seed)
+  scenarios.run(main.main, autostart: false, () => {
+    // The writer may quote any cell, and quotes a row that has a negative amount.
+    lines = printed(plan, "--csv plan.json").lines().map(line => line.replace("\"", ""))
+    expect lines == csv_lines(plan)
+  })
+}
+
+// Free appeals, of which only the first is answered once fatigue has doubled. Generated plans
+// seldom tip into a tie.
+fn tied_when_tired() -> Plan {
+  var plan = quiet_plan(Group { ..quiet_group(), supporters: 20, response: 1.0, fatigue: 0.5 })
+  plan.costs.appeal = 0
+  plan.calendars = [appeals("Once", [1]), appeals("Twice", [1, 2])]
+  plan
+}
+
+test "each kind of verdict is checked against the plain model" with scenarios {
+  var reports = ""
+  scenarios.run(main.main, autostart: false, () => {
+    for plan in List.filled_by(100, seed => any_plan(seed)) + [tied_when_tired()] {
+      report = printed(plan, "plan.json")
+      expect_report(report, plan)
+      reports.add(report)
+    }
+  })
+
+  phrases: List<Text> = [
+    "% lower (",
+    "% higher (",
+    "wins instead",
+    "assumed), the top calendars tie",
+    "as assumed, the top calendars tie",
+    "It still wins",
+    "No lower",
+    "No higher",
+    "which could be luck",
+    "is dependable: it leads",
+    "dependable, though",
+    "none leads",
+  ]
+  expect phrases.filter(phrase => not reports.contains(phrase)) == []
+}
