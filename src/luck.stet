@@ -42,3 +42,22 @@ test "a roll repeats, and differs by seed, supporter, question, month and turn" 
 
   expect rolls.size == 3 * 9 * 120 * 2
 }
+
+// The plain model in the tests rolls these same dice, so it wouldn't notice if they were loaded.
+test "two rolls are even, and independent of each other" {
+  (question, month, turn, id_offset) = each(
+    (Question.opts_out, 0, 0, 0),
+    (Question.gives, 1, 0, 0),
+    (Question.gives, 0, 1, 0),
+    (Question.gives, 0, 0, 1),
+  )
+  var cells = [0; 16]
+  for id in 0..16_000 {
+    first = Luck.new(1, id).roll(:gives)
+    second = Luck.new(1, id + id_offset).roll(question, month, turn)
+    cells[4 * (first * 4.0).to_int_clamped(0, 3) + (second * 4.0).to_int_clamped(0, 3)] += 1
+  }
+
+  // Each cell should get 1,000, with a standard deviation of 31.
+  expect cells.all(count => 870 < count < 1130)
+}

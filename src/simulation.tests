@@ -1,6 +1,6 @@
 import ./books { Books }
-import ./plan as plans
-import ./samples { appeals, quiet_group, quiet_plan }
+import ./plan as plans { Amount, Calendar }
+import ./samples { appeals, every_month, quiet_group, quiet_plan, sending }
 
 const example: [u8] = embed "../examples/river-trust.json"
 
@@ -69,4 +69,36 @@ test "two equally good calendars are seldom told apart" {
     .filled_by(100, seed => simulate_plan(Plan { ..plan, seed }, 100).scores())
     .count(scores => scores.leader() is not none and not scores.is_close)
   expect clear_leads <= 10  // About 5 are expected.
+}
+
+test "a March appeal has the same luck, whatever else a calendar sends" {
+  group = Group { ..quiet_group(), supporters: 200, response: 0.3, lapsed_response: 0.3 }
+  busy = [sending(:thank_you, every_month), sending(:monthly_ask, [3]), sending(:appeal, [2, 3])]
+  calendars = [appeals("Alone", [3]), Calendar { name: "Busy", mailings: busy }]
+  marches = simulate_plan(Plan { ..quiet_plan(group), calendars }, 100).outcomes.map(outcome => {
+    List.filled_by(10, year => outcome.months[12 * year + 2].books.raised)
+  })
+
+  expect marches[0] == marches[1] and marches[0].all(raised => 0 < raised < 200 * 50)
+}
+
+// Four equal differences are exactly two standard deviations, so rounding mustn't tip the balance.
+test "four supporters never give a clear lead, and five who all agree do" (gift: Amount) {
+  supporters = each(1, 4, 5)
+  group = Group { ..quiet_group(), supporters, gift, response: 1.0, lapsed_response: 1.0 }
+  calendars = [appeals("None", []), appeals("Monthly", every_month)]
+  scores = simulate_plan(Plan { ..quiet_plan(group), calendars }, 100).scores()
+  is_tie = gift == 1  // That's what an appeal costs.
+  expect scores.is_close == (supporters <= 4 and not is_tie)
+}
+
+test "settings that have no upper limit work at their extremes" {
+  var plan = small_example()
+  plan.seed = each(Int.min_value(), Int.max_value())
+  plan.assumptions.lapse_after_months = Int.max_value()
+  plan.assumptions.cancel = 0.0
+  plan.assumptions.payment_failure = 0.0
+  for outcome in simulate_plan(plan, Int.max_value()).outcomes {
+    expect outcome.last_month().census.remaining() == 120
+  }
 }

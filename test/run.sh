@@ -22,6 +22,12 @@ example="$(dirname "$0")/../examples/river-trust.json"
 expect_exit 0 "$PROGRAM" "$example"
 diff "${example%.json}.txt" out
 
+# The report doesn't depend on the number of cores.
+for cores in 1 3; do
+  expect_exit 0 env STET_CORES=$cores "$PROGRAM" "$example"
+  diff "${example%.json}.txt" out
+done
+
 echo '{}' > empty.json
 expect_exit 1 "$PROGRAM" empty.json
 expect_text err 'is needed'
