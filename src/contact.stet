@@ -15,6 +15,9 @@ pub table contact_for(mailing: MailingKind) -> Contact {
   :thank_you   => :thank_you
 }
 
+// A mailing is logged, and so paid for, as the kind that it is.
+claim every mailing: MailingKind { contact_for(mailing).name == mailing.name }
+
 pub fn Contact.cost(self, costs: Costs) -> Amount {
   match self {
     :appeal => costs.appeal

@@ -170,19 +170,25 @@ pub fn PlainTrial.leader(self) -> Int? {
   nets.find_where(net => nets.count(other => other >= net) == 1)
 }
 
+// The sum of the squares of each supporter's difference between two calendars.
+fn PlainTrial.variance(self, a: Int, b: Int) -> i128 {
+  var sum = i128(0)
+  for id, net in @outcomes[a].nets {
+    difference = i128(net - @outcomes[b].nets[id])
+    sum += difference * difference
+  }
+
+  sum
+}
+
 // A gap is within two standard deviations if its square is within four variances. That needs no
 // floats, so this is exact.
 pub fn PlainTrial.is_close(self) -> Bool {
   leader = @leader() else return false
-  for rival, outcome in @outcomes {
-    var gap = i128(0), variance = i128(0)
-    for id, net in outcome.nets {
-      difference = i128(@outcomes[leader].nets[id] - net)
-      gap += difference
-      variance += difference * difference
-    }
-
-    if rival != leader and gap * gap <= 4 * variance { return true }
+  nets = @nets()
+  for rival, net in nets {
+    gap = i128(nets[leader] - net)
+    if rival != leader and gap * gap <= 4 * @variance(leader, rival) { return true }
   }
 
   false
@@ -204,6 +210,17 @@ fn expect_same_as_plain(plan: Plan, percent: Percent) {
         opted_out: totals.opted_out,
         worn_out: totals.worn_out,
       }
+    }
+  }
+
+  // Few leads are near the limit of luck, so check the limit itself for each pair. Floats may
+  // round it by a cent.
+  for a in 0..plain.outcomes.size {
+    for b in 0..plain.outcomes.size {
+      if a == b { continue }
+      limit = whole(F64(4 * plain.variance(a, b)).sqrt())
+      expect simulation.noise.could_explain(a, b, Money.units(max(limit - 1, 0)))
+      expect not simulation.noise.could_explain(a, b, Money.units(limit + 2))
     }
   }
 

@@ -85,9 +85,11 @@ pub spec fn Outcome.has_gained(
 // Steps one more supporter through all ten years, and returns the net income from them.
 pub fn Outcome.follow(edit self, take supporter: Supporter, schedule: Schedule) -> Money {
   claim @has_gained(old self, old supporter, schedule)
+  claim result.units == net_cents(@months) - net_cents((old self).months)
 
   var net: Money = 0
   for month in 0..month_count {
+    invariant net.units == net_cents(@months) - net_cents((old self).months)
     invariant @months.size == month_count and @supporters == old @supporters
     invariant every done in 0..month { @months[done].census.supporters == @supporters + 1 }
     invariant every later in month..month_count { @months[later] == (old self).months[later] }
