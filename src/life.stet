@@ -107,6 +107,4 @@ proof fn extension_counts(before: [Month], after: [Month], month: Month, added: 
   claim after.count(at => first <= at < first + 12)
     == before.count(at => first <= at < first + 12)
       + if first <= month < first + 12 { added } else { 0 }
-
-  prove after == before + after[before.size..]
 }
