@@ -31,7 +31,7 @@
 - The report's "Monthly" leaves out those with a failed payment, and its "Remaining" includes them.
   "Remaining" also includes those who have opted out and haven't yet lapsed.
 - A lead is "close" if, against any rival, it's within two standard deviations of luck. So a plan
-  with only a handful of supporters never has a dependable calendar.
+  with four supporters or fewer never has a dependable calendar.
 - A tipping point is looked for only before the nearest test that the winner doesn't lead, on each
   side. If the lead changes hands several times between two tests, just one change is reported.
 - A plan has to list at least one fatigue test other than 100, and its names have to differ.

@@ -79,19 +79,45 @@ multiplied by it, and their chances of opting out and canceling are divided by i
 Every calendar meets the same people with the same luck. No new donors are recruited.
 
 ## What's proved, and what's tested
-Proved, for every input:
-- Once a supporter has opted out, they stay opted out, and no later month counts a contact to them
-  or a mailing cost.
-- Every contact that's counted for a supporter is in their log, and no twelve months of a log hold
-  more than the lower of the charity's cap and their group's.
-- In each month of a calendar's results, the four giving states add up to the number of supporters
-  who were simulated. That those are just the plan's supporters is only tested.
-- The plan's fatigue and every one of `fatigue_tests` are tried, and a calendar is judged dependable
-  only if its net income is strictly the highest in them all. The report's wording is only tested.
-- The search for a tipping point ends on two trials at most one percent apart, with the winner
-  leading in one and not in the other. That it finds one when it should is only tested.
+**Proved,** for every plan and every run that finishes:
+- **Opting out.** Once a supporter has opted out, they stay opted out, their log takes no more
+  contacts, and no later month counts a contact to them or a mailing cost.
+- **Caps.** Every contact that's counted for a supporter is in their log, and no twelve months in a
+  row count more than the lower of the charity's cap and their group's.
+- **Nobody is lost or counted twice.** Each figure in each month of a calendar's results is the total
+  over just the plan's supporters, each once and in their own group. The four giving states are
+  never negative, and add up to the plan's headcount. Every calendar starts from the same people.
+- **Costs.** A month's spending is the plan's price for each contact that was sent, to the cent.
+  Which mailings a calendar makes due is only tested.
+- **Gifts.** A supporter's month raises one monthly payment if their monthly gift was there at its
+  start and is in good standing at its end, and none otherwise. The rest is their one-time gift, at
+  most once for each appeal that was sent to them. Which appeals they answer, and the size of their
+  gifts, are only tested.
+- **Sign-ups and returns.** Nobody starts a monthly gift unless they were sent a monthly ask that
+  month, and no lapsed supporter returns unless they were sent an appeal.
+- **Net income,** for a year or for all ten, is what was raised less what was spent, to the cent.
+  Calendars are ranked by it.
+- **Dependable.** The plan's fatigue and every one of `fatigue_tests` are simulated, and they alone
+  are the tests. A calendar is judged dependable if, and only if, its net income is strictly the
+  highest in them all and no lead is close. A lead is close just when the estimate of luck covers
+  its margin over some rival. That estimate is only tested.
+- **Tipping points.** One is found on a side if, and only if, there's a winner as assumed and it
+  doesn't lead some test on that side. It's two simulations one percent apart, each run under the
+  fatigue that it names, and the winner leads only in the nearer. It lies no further out than the
+  nearest such test. The report's sentence for it gives that side and that percentage.
 
-Only tested: the amounts, the moves between states and the changes in interest, which are compared
-to the cent with a plain version of the model on generated plans; that calendars get the same luck;
-the estimate of luck; reading a plan; the report and the CSV; and that the largest plans run.
-Overflow and indexes are checked at run time.
+The proofs stop at the printing, apart from the start of that sentence. Nor do they say that a
+percentage scales anyone's fatigue rightly, or who opts out, cancels or lapses when.
+
+**Only tested:**
+- The amounts, the moves between states, the changes in interest, and whether a lead is close. They
+  are compared with a plain version of the model, on generated plans of 2 to 4 calendars and up to
+  150 supporters, at any fatigue. It shares the program's dice, which have tests of their own, and
+  both follow one reading of "The model" above.
+- The report and the CSV. Every figure and verdict that the command prints for such plans is
+  compared with the plain version's.
+- That calendars get the same luck, and that the report is the same on any number of cores.
+- Reading a plan, the exit codes, and that the largest plans run.
+
+**Checked at run time:** the ranges of a plan's values, as it's read, and overflow and indexes. A
+total that overflowed would stop the program, and not be printed.
