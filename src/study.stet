@@ -104,7 +104,12 @@ pub fn study_plan(plan: Plan) -> Study {
   Study.new(plan.fatigue_tests, percent => scores_under(plan, percent))
 }
 
-fn scores_under(plan: Plan, percent: Percent) -> Scores { simulate_plan(plan, percent).scores() }
+fn scores_under(plan: Plan, percent: Percent) -> Scores {
+  // The claims above call this too, so they wouldn't notice a slip in it.
+  claim result == simulate_plan(plan, percent).scores()
+
+  simulate_plan(plan, percent).scores()
+}
 
 // Tries the assumed fatigue and each of `percents`. `run` scores the calendars under one of them.
 pub fn Study.new(percents: [Percent], run: pure fn(Percent) -> Scores) -> Study {
