@@ -1,3 +1,6 @@
+import ./plan { Group }
+import ./samples { appeals, quiet_group, quiet_plan }
+
 // The first calendar loses 1 for each percent of fatigue, and the second always nets 0.
 fn crossing_at(tie: Int, percent: Percent) -> Scores {
   Scores { nets: [plan.Money.units(100 * (tie - percent)), 0] }
@@ -49,4 +52,21 @@ test "a lead that could be luck isn't dependable" {
   close_at = each(50, 100, 200)
   study = Study.new([50, 200], percent => Scores { nets: [1, 0], is_close: percent == close_at })
   expect constant_leader(study.trials) == 0 and study.dependable is none
+}
+
+// Fifty prospects give about one gift of 20,000 in ten years, and asking them costs 500. With this
+// seed, as with over a third of them, nobody happens to give.
+test "not asking isn't dependable just because a rare large gift didn't come" {
+  prospects = Group {
+    ..quiet_group(),
+    supporters: 50,
+    gift: 20_000,
+    response: 0.002,
+    lapsed_response: 0.002,
+  }
+
+  calendars = [appeals("Silent", []), appeals("Yearly", [12])]
+  study = study_plan(Plan { ..quiet_plan(prospects), seed: 2, calendars })
+  expect study.assumed().scores.nets == [0, -500]
+  expect study.dependable is none
 }
