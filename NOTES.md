@@ -32,6 +32,9 @@
   "Remaining" also includes those who have opted out and haven't yet lapsed.
 - A lead is "close" if, against any rival, it's within two standard deviations of luck. So a plan
   with four supporters or fewer never has a dependable calendar.
+- Luck is estimated twice, and the larger counts: from the plan's supporters, and from rerunning its
+  small groups with new people. A group of up to 1,000 is rerun 8 times, up to 2,000 4 times, and up
+  to 4,000 twice. Reruns add nothing to any figure.
 - A tipping point is looked for only before the nearest test that the winner doesn't lead, on each
   side. If the lead changes hands several times between two tests, just one change is reported.
 - A plan has to list at least one fatigue test other than 100, and its names have to differ.

@@ -17,8 +17,10 @@ and the least over ten years. It ends:
     No calendar is dependable: none leads in every fatigue test, from 25% to 400% of assumed.
 
 A calendar is **dependable** only if it has the highest net income in every fatigue test, by more
-than luck would explain. Results shift with the seed, and less so with more supporters. On four
-cores, the example takes under a second, and 20 seconds with a million supporters.
+than luck would explain. Luck is estimated from the invented supporters, and from reruns of each
+group of up to 4,000, so it misses an event that's too rare to turn up in either. Results shift with
+the seed, and less so with more supporters. On four cores, the example takes a second or two, and
+under a minute with a million supporters.
 
 It exits with 1 for a bad plan, 2 for a bad command line or an unreadable file, and 3 if output was
 lost.
@@ -116,6 +118,8 @@ percentage scales anyone's fatigue rightly, or who opts out, cancels or lapses w
   both follow one reading of "The model" above.
 - The report and the CSV. Every figure and verdict that the command prints for such plans is
   compared with the plain version's.
+- That another seed seldom overturns a lead that isn't marked close, even if it hangs on one major
+  donor's gift, sign-up, cancellation, failed payment or opt-out.
 - That calendars get the same luck, and that the report is the same on any number of cores.
 - Reading a plan, the exit codes, and that the largest plans run.
 

@@ -12,6 +12,7 @@ fn with_tool(scene: fn()) {
 }
 
 test "the example's report" with scenarios {
+  set_time_limit(120s)
   with_tool(() => {
     expect run_command("example.json") == CommandResult { stdout: example_report.utf8_lossy() }
   })
@@ -40,6 +41,7 @@ test "a bad plan exits with 1, and a bad command line with 2" with scenarios {
 }
 
 test "a reader that goes away ends the tool with 141" with scenarios {
+  set_time_limit(120s)
   with_tool(() => {
     process = start_command("example.json")
     process.close_output()

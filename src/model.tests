@@ -1,8 +1,10 @@
 // A slow, plain version of the rules in README.md, compared with the simulation on generated plans.
 // It shares only the plan's types and the dice with the real code.
 import ./luck { Luck }
+import ./noise { Noise }
 import ./plan { Calendar, GivingState, Group, Money, Percent, Plan }
 import ./random_plans { any_plan }
+import ./reruns { rerun_noise }
 import ./simulation { simulate_plan }
 
 data Event { month: Int, cents: Int }
@@ -113,6 +115,10 @@ fn diary_of(plan: Plan, group: Group, calendar: Calendar, id: Int, percent: Int)
   diary
 }
 
+fn Diary.net(self) -> Int {
+  @gifts.sum(gift => gift.cents) - @contacts.sum(sent => sent.cents)
+}
+
 fn whole(number: F64) -> Int { number.floor().to_int() else panic("it's small") }
 
 // One calendar's totals in one month. Money is in cents.
@@ -134,7 +140,7 @@ fn plain_outcome(plan: Plan, calendar: Calendar, percent: Int) -> PlainOutcome {
   for group in plan.groups {
     for _ in 0..group.supporters {
       diary = diary_of(plan, group, calendar, nets.size, percent)
-      nets.push(diary.gifts.sum(gift => gift.cents) - diary.contacts.sum(sent => sent.cents))
+      nets.push(diary.net())
       for gift in diary.gifts { months[gift.month].raised += gift.cents }
       for month in diary.held_back { months[month].held_back += 1 }
       for sent in diary.contacts {
@@ -154,10 +160,11 @@ fn plain_outcome(plan: Plan, calendar: Calendar, percent: Int) -> PlainOutcome {
 }
 
 // Every calendar, under one fatigue assumption.
-pub data PlainTrial { percent: Int, outcomes: List<PlainOutcome> }
+pub data PlainTrial { plan: Plan, percent: Int, outcomes: List<PlainOutcome> }
 
 pub fn plain_trial(plan: Plan, percent: Int) -> PlainTrial {
   PlainTrial {
+    plan,
     percent,
     outcomes: plan.calendars.map(calendar => plain_outcome(plan, calendar, percent)),
   }
@@ -171,14 +178,38 @@ pub fn PlainTrial.leader(self) -> Int? {
 }
 
 // The sum of the squares of each supporter's difference between two calendars.
-fn PlainTrial.variance(self, a: Int, b: Int) -> i128 {
+fn sum_of_squares(nets: [Int], rival_nets: [Int]) -> i128 {
   var sum = i128(0)
-  for id, net in @outcomes[a].nets {
-    difference = i128(net - @outcomes[b].nets[id])
+  for id, net in nets {
+    difference = i128(net - rival_nets[id])
     sum += difference * difference
   }
 
   sum
+}
+
+fn PlainTrial.variance(self, a: Int, b: Int) -> i128 {
+  sum_of_squares(@outcomes[a].nets, @outcomes[b].nets)
+}
+
+// Generated groups are all small enough to be rerun this often.
+const plain_reruns = 8
+
+// For each calendar, the cents that each new person brought in.
+fn PlainTrial.rerun_nets(self) -> List<List<Int>> {
+  @plan.calendars.map(calendar => {
+    var nets = List<Int>()
+    for _ in 0..plain_reruns {
+      for group in @plan.groups {
+        for _ in 0..group.supporters {
+          id = @outcomes[0].nets.size + nets.size
+          nets.push(diary_of(@plan, group, calendar, id, @percent).net())
+        }
+      }
+    }
+
+    nets
+  })
 }
 
 // A gap is within two standard deviations if its square is within four variances. That needs no
@@ -186,12 +217,21 @@ fn PlainTrial.variance(self, a: Int, b: Int) -> i128 {
 pub fn PlainTrial.is_close(self) -> Bool {
   leader = @leader() else return false
   nets = @nets()
-  for rival, net in nets {
-    gap = i128(nets[leader] - net)
-    if rival != leader and gap * gap <= 4 * @variance(leader, rival) { return true }
-  }
+  rivals = List.filled_by(nets.size, at => at).filter(at => at != leader)
+  squared_gaps = nets.map(net => i128(nets[leader] - net) * i128(nets[leader] - net))
+  if rivals.any(rival => squared_gaps[rival] <= 4 * @variance(leader, rival)) { return true }
 
-  false
+  reruns = @rerun_nets()
+  rivals.any(rival => {
+    plain_reruns * squared_gaps[rival] <= 4 * sum_of_squares(reruns[leader], reruns[rival])
+  })
+}
+
+// Floats may round the limit by a cent.
+fn expect_limit_of_luck(noise: Noise, a: Int, b: Int, variance: F64) {
+  limit = whole((4.0 * variance).sqrt())
+  expect noise.could_explain(a, b, Money.units(max(limit - 1, 0)))
+  expect not noise.could_explain(a, b, Money.units(limit + 2))
 }
 
 fn expect_same_as_plain(plan: Plan, percent: Percent) {
@@ -213,18 +253,19 @@ fn expect_same_as_plain(plan: Plan, percent: Percent) {
     }
   }
 
-  // Few leads are near the limit of luck, so check the limit itself for each pair. Floats may
-  // round it by a cent.
+  // Few leads are near the limit of luck, so check the limit itself for each pair.
+  reruns = rerun_noise(plan, percent)
+  rerun_nets = plain.rerun_nets()
   for a in 0..plain.outcomes.size {
     for b in 0..plain.outcomes.size {
       if a == b { continue }
-      limit = whole(F64(4 * plain.variance(a, b)).sqrt())
-      expect simulation.noise.could_explain(a, b, Money.units(max(limit - 1, 0)))
-      expect not simulation.noise.could_explain(a, b, Money.units(limit + 2))
+      expect_limit_of_luck(simulation.noise, a, b, F64(plain.variance(a, b)))
+      rerun_variance = F64(sum_of_squares(rerun_nets[a], rerun_nets[b])) / F64(plain_reruns)
+      expect_limit_of_luck(reruns, a, b, rerun_variance)
     }
   }
 
-  scores = simulation.scores()
+  scores = simulation.scores(reruns)
   expect scores.nets.map(net => net.units) == plain.nets()
   expect scores.leader() == plain.leader() and scores.is_close == plain.is_close()
 }
@@ -234,11 +275,13 @@ test "every month matches the plain version, to the cent" (seed: Int, percent: P
 }
 
 test "the plain version agrees at every default fatigue test, on leads of each kind" {
+  set_time_limit(120s)
   var ties = 0, close_leads = 0, clear_leads = 0
   for seed in 0..50 {
     for percent in [0, 25, 50, 75, 100, 125, 150, 200, 300, 400, Int.max_value()] {
-      expect_same_as_plain(any_plan(seed), percent)
-      scores = simulate_plan(any_plan(seed), percent).scores()
+      plan = any_plan(seed)
+      expect_same_as_plain(plan, percent)
+      scores = simulate_plan(plan, percent).scores(rerun_noise(plan, percent))
       if scores.leader() is none {
         ties += 1
       } else if scores.is_close {

@@ -217,6 +217,7 @@ fn tied_when_tired() -> Plan {
 }
 
 test "each kind of verdict is checked against the plain model" with scenarios {
+  set_time_limit(120s)
   var reports = ""
   scenarios.run(main.main, autostart: false, () => {
     for plan in List.filled_by(100, seed => any_plan(seed)) + [tied_when_tired()] {

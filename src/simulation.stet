@@ -74,15 +74,20 @@ fn simulate_part(
   part
 }
 
-fn Simulation.new(calendar_count: Size) -> Simulation {
+pub fn Simulation.new(calendar_count: Size) -> Simulation {
   Simulation {
     outcomes: List.filled(calendar_count, Outcome.new()),
     noise: Noise.new(calendar_count),
   }
 }
 
-// Each calendar gets its own copy of the same supporter.
-fn Simulation.follow(edit self, supporter: Supporter, schedules: [Schedule]) {
+// Each calendar gets its own copy of the same supporter. `weight` is their share in the noise.
+pub fn Simulation.follow(
+  edit self,
+  supporter: Supporter,
+  schedules: [Schedule],
+  weight: F64 = 1.0,
+) {
   require schedules.size == @outcomes.size
   claim @outcomes.size == old @outcomes.size
   claim every at, schedule in schedules {
@@ -91,7 +96,7 @@ fn Simulation.follow(edit self, supporter: Supporter, schedules: [Schedule]) {
 
   var nets = List<Money>()
   for at, schedule in schedules { nets.push(@outcomes[at].follow(supporter, schedule)) }
-  @noise.record(nets)
+  @noise.record(nets, weight)
 }
 
 fn Simulation.add(edit self, other: Simulation) {
@@ -105,12 +110,13 @@ fn Simulation.add(edit self, other: Simulation) {
   @noise.add(other.noise)
 }
 
-pub fn Simulation.scores(self) -> Scores {
+// `reruns` is a second estimate of luck, which counts where it's the larger.
+pub fn Simulation.scores(self, reruns: Noise) -> Scores {
   // Calendars are scored by ten years of net income.
   claim result.nets.size == @outcomes.size
   claim every at, outcome in @outcomes { result.nets[at].units == net_cents(outcome.months) }
 
-  Scores.new(@outcomes.map(outcome => outcome.net()), @noise)
+  Scores.new(@outcomes.map(outcome => outcome.net()), @noise.widened_to(reruns))
 }
 
 // Supporters are numbered from 0, one group after another.

@@ -1,5 +1,6 @@
 import ./books { Books }
 import ./plan as plans { Amount, Calendar }
+import ./reruns { rerun_noise }
 import ./samples { appeals, every_month, quiet_group, quiet_plan, sending }
 
 const example: [u8] = embed "../examples/river-trust.json"
@@ -9,6 +10,8 @@ fn small_example() -> Plan {
   for edit group in plan.groups { group.supporters = 40 }
   plan
 }
+
+fn assumed_scores(plan: Plan) -> Scores { simulate_plan(plan, 100).scores(rerun_noise(plan, 100)) }
 
 test "groups add up, each by its own rates" {
   var plan = quiet_plan(Group { ..quiet_group(), supporters: 70, starts_as: :monthly })
@@ -66,7 +69,7 @@ test "two equally good calendars are seldom told apart" {
   group = Group { ..quiet_group(), supporters: 50, response: 0.2, lapsed_response: 0.2 }
   plan = Plan { ..quiet_plan(group), calendars: [appeals("May", [5]), appeals("June", [6])] }
   clear_leads = List
-    .filled_by(100, seed => simulate_plan(Plan { ..plan, seed }, 100).scores())
+    .filled_by(100, seed => assumed_scores(Plan { ..plan, seed }))
     .count(scores => scores.leader() is not none and not scores.is_close)
   expect clear_leads <= 10  // About 5 are expected.
 }
@@ -87,7 +90,7 @@ test "four supporters never give a clear lead, and five who all agree do" (gift:
   supporters = each(1, 4, 5)
   group = Group { ..quiet_group(), supporters, gift, response: 1.0, lapsed_response: 1.0 }
   calendars = [appeals("None", []), appeals("Monthly", every_month)]
-  scores = simulate_plan(Plan { ..quiet_plan(group), calendars }, 100).scores()
+  scores = assumed_scores(Plan { ..quiet_plan(group), calendars })
   is_tie = gift == 1  // That's what an appeal costs.
   expect scores.is_close == (supporters <= 4 and not is_tie)
 }

@@ -1,5 +1,6 @@
 // Varies the fatigue assumption, to see whether the winner depends on it.
 import ./plan { Percent, Plan, as_assumed }
+import ./reruns { rerun_noise }
 import ./scores { Scores, beats_all }
 import ./simulation { simulate_plan }
 
@@ -106,9 +107,9 @@ pub fn study_plan(plan: Plan) -> Study {
 
 fn scores_under(plan: Plan, percent: Percent) -> Scores {
   // The claims above call this too, so they wouldn't notice a slip in it.
-  claim result == simulate_plan(plan, percent).scores()
+  claim result == simulate_plan(plan, percent).scores(rerun_noise(plan, percent))
 
-  simulate_plan(plan, percent).scores()
+  simulate_plan(plan, percent).scores(rerun_noise(plan, percent))
 }
 
 // Tries the assumed fatigue and each of `percents`. `run` scores the calendars under one of them.

@@ -125,6 +125,7 @@ fn plan_with(rarity: Rarity, major_donors: Int, edit rng: random.Rng) -> Plan {
 // This knows nothing of how luck is estimated. It takes the report at its word, that a lead which
 // another seed could well change is marked close.
 test "another seed seldom overturns a lead that isn't marked close" {
+  set_time_limit(120s)
   rarity = each(Rarity.all)
   (fewest, most) = each((1, 4), (5, 60), (61, 1000), (1001, 1500))
   var rng = random.new(Int(rarity) + fewest)
