@@ -44,6 +44,13 @@ test "names have to differ" {
   expect refusal("Loyal donors", "New donors") == `two groups are named "New donors"`
 }
 
+test "names that look the same are the same, however they were typed" {
+  (first, second) = each(("Spring", "Spring\u{a0}"), ("No\u{eb}l", "Noe\u{308}l"))
+  (earlier, later) = each(("Every month", "Quarterly"), ("New donors", "Loyal donors"))
+  source = example.replace(earlier, first).replace(later, second)
+  expect read(source) fails InvalidPlan { .. }
+}
+
 test "there's a limit on all groups together" {
   expect refusal("6000", "9996000") == "accepted"
   expect refusal("6000", "9996001") == "the groups hold more than 10,000,000 supporters"
