@@ -37,4 +37,6 @@
   to 4,000 twice. Reruns add nothing to any figure.
 - A tipping point is looked for only before the nearest test that the winner doesn't lead, on each
   side. If the lead changes hands several times between two tests, just one change is reported.
-- A plan has to list at least one fatigue test other than 100, and its names have to differ.
+- A plan has to list at least one fatigue test other than 100.
+- Calendars' names have to differ, and so do groups', by more than case, spaces at their ends, or
+  how an accent was typed.

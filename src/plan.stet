@@ -1,5 +1,6 @@
 // What the fundraisers supply: donor groups, assumptions, costs and the calendars to compare.
 import json { Json }
+import unicode
 
 pub type Money = Decimal(2)
 
@@ -113,8 +114,7 @@ fn Plan.problem(self) -> Text? {
 fn first_repeat(names: [Name]) -> Text? {
   var seen = Set<Text>()
   for name in names {
-    if seen.has(name.trim()) { return name.trim() }
-    seen.add(name.trim())
+    if not seen.add(unicode.name_key(name)) { return unicode.trim(name) }
   }
 
   none

@@ -41,6 +41,7 @@ test "a monthly ask can't choose its audience" {
 
 test "names have to differ" {
   expect refusal("Quarterly", "Every month ") == `two calendars are named "Every month"`
+  expect refusal("Quarterly", "EVERY MONTH") == `two calendars are named "EVERY MONTH"`
   expect refusal("Loyal donors", "New donors") == `two groups are named "New donors"`
 }
 
