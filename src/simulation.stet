@@ -116,6 +116,9 @@ pub fn Simulation.scores(self, reruns: Noise) -> Scores {
   claim result.nets.size == @outcomes.size
   claim every at, outcome in @outcomes { result.nets[at].units == net_cents(outcome.months) }
 
+  // Whether a lead is close is judged by both estimates of luck.
+  claim result == Scores.new(result.nets, @noise.widened_to(reruns))
+
   Scores.new(@outcomes.map(outcome => outcome.net()), @noise.widened_to(reruns))
 }
 

@@ -94,6 +94,11 @@ pub fn study_plan(plan: Plan) -> Study {
     }
   }
 
+  // No calendar is judged by a test that the plan didn't ask for.
+  claim every trial in result.trials {
+    trial.percent == as_assumed or plan.fatigue_tests.has(trial.percent)
+  }
+
   // No other calendar nets as much as a dependable one, under any of the plan's assumptions.
   claim if result.dependable is some(calendar) {
     beats_all(scores_under(plan, as_assumed).nets, calendar)
