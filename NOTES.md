@@ -9,6 +9,19 @@
   and no value put on the supporters who remain afterward.
 - **How does interest move?** The spec gives no formula. The one in README.md, and the defaults for
   the optional assumptions, are invented and haven't been fitted to any charity's data.
+- **Must a tipping point be the very nearest?** The search halves the gap before the nearest test
+  that the winner doesn't lead, so it can pass over a nearer change that luck makes. The example, at
+  a tenth of its size and with seed 34, reports 36% lower, though 1% lower changes the winner too.
+  Trying every percentage would be exact, but takes about 20 times as long.
+- **How rare an event must the estimate of luck allow for?** Groups of over 4,000 aren't rerun. If
+  5,000 prospects are expected to make one gift of 200,000 in ten years, never asking them is called
+  dependable on about 4 seeds in 10. Rerunning every group would take up to 9 times as long.
+- **Should a fatigue of 0 be tested too?** The tests are percentages of it, so it stays 0 in them
+  all, and a plan with no fatigue can have a dependable calendar. It could be refused or warned of.
+- **Has someone lapsed as soon as their monthly gift ends?** Here they have, even if they made an
+  extra gift the month before. They could count as a one-time giver until that gift is too old.
+- **Is the CSV for Excel, or for scripts?** It's UTF-8 with no byte-order mark, which suits scripts.
+  Excel needs the mark to show a name such as "Noël" rightly when it opens the file directly.
 
 ## Rules that must always hold
 1. A supporter who opts out is never contacted again, not even about a failed payment.
@@ -35,8 +48,6 @@
 - Luck is estimated twice, and the larger counts: from the plan's supporters, and from rerunning its
   small groups with new people. A group of up to 1,000 is rerun 8 times, up to 2,000 4 times, and up
   to 4,000 twice. Reruns add nothing to any figure.
-- A tipping point is looked for only before the nearest test that the winner doesn't lead, on each
-  side. If the lead changes hands several times between two tests, just one change is reported.
 - A plan has to list at least one fatigue test other than 100.
 - Calendars' names have to differ, and so do groups', by more than case, spaces at their ends, or
   how an accent was typed.

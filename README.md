@@ -16,6 +16,10 @@ and the least over ten years. It ends:
     If fatigue is 18% higher (118% of assumed), "Year end only" wins instead.
     No calendar is dependable: none leads in every fatigue test, from 25% to 400% of assumed.
 
+Those tipping points are rough, since not every percentage is tried. Where calendars run close, luck
+can change the winner sooner, or between two tests that it wins. To try more, list them in
+`fatigue_tests`.
+
 A calendar is **dependable** only if it has the highest net income in every fatigue test, by more
 than luck would explain. Luck is estimated from the invented supporters, and from reruns of each
 group of up to 4,000, so it misses an event that's too rare to turn up in either. Results shift with
@@ -73,9 +77,9 @@ multiplied by it, and their chances of opting out and canceling are divided by i
 1. Interest moves back toward 1.
 2. A monthly giver pays, cancels and so lapses, or has a failed payment. That brings one reminder
    the next month, and they lapse if it isn't fixed within three months.
-3. The month's mailings go out, except to those who have opted out or reached their cap. Each ask
-   then takes the `fatigue` share of their interest, and a thank-you or a reminder a quarter of that.
-   A one-time gift or a thank-you adds `warmth`. A lapsed supporter who gives has returned.
+3. The month's mailings go out, except to those who have opted out or reached their cap. A one-time
+   gift or a thank-you adds `warmth`. Each ask then takes the `fatigue` share of their interest, and
+   a thank-you or a reminder a quarter of that. A lapsed supporter who gives has returned.
 4. A one-time giver who hasn't given for too long lapses.
 
 Every calendar meets the same people with the same luck. No new donors are recruited.
@@ -106,7 +110,8 @@ Every calendar meets the same people with the same luck. No new donors are recru
 - **Tipping points.** One is found on a side if, and only if, there's a winner as assumed and it
   doesn't lead some test on that side. It's two simulations one percent apart, each run under the
   fatigue that it names, and the winner leads only in the nearer. It lies no further out than the
-  nearest such test. The report's sentence for it gives that side and that percentage.
+  nearest such test, but the winner may also lose at a nearer percentage that wasn't tried. The
+  report's sentence for it gives that side and that percentage.
 
 The proofs stop at the printing, apart from the start of that sentence. Nor do they say that a
 percentage scales anyone's fatigue rightly, or who opts out, cancels or lapses when.
