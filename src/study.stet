@@ -193,6 +193,7 @@ fn find_tipping_point(
   on_side = trials.filter(trial => side.distance(trial.percent) >= 0)
   losses = on_side.filter(trial => trial.scores.leader() != winner)
   nearest_loss = try losses.min_by(trial => side.distance(trial.percent))
+  prove trials.has(nearest_loss) and not beats_all(nearest_loss.scores.nets, winner)
   leads =
     on_side.filter(trial => side.distance(trial.percent) < side.distance(nearest_loss.percent))
   last_lead = leads.max_by(trial => side.distance(trial.percent)) else panic("it leads as assumed")
@@ -209,6 +210,11 @@ fn find_tipping_point(
     percent = held.percent + (lost.percent - held.percent) / 2
     trial = Trial { percent, scores: run(percent) }
     if trial.scores.leader() == winner { held = trial } else { lost = trial }
+  }
+
+  prove any trial in trials {
+    side.distance(trial.percent) > side.distance(held.percent)
+      and not beats_all(trial.scores.nets, winner)
   }
 
   TippingPoint { held, lost }
