@@ -121,35 +121,54 @@ fn expect_margin(line: Str, plan: Plan, trials: [PlainTrial], side: Str, step: I
   expect line == "If fatigue is {error}% {side} ({percent}% of assumed), {change}."
 }
 
-fn expect_verdict(lines: [Text], plan: Plan, trials: [PlainTrial]) {
+fn opening(plan: Plan, assumed: PlainTrial) -> Text {
+  winner = assumed.leader() else return "With fatigue as assumed, the top calendars tie."
+  ranked = assumed.nets().sorted().reversed()
+  caution = if assumed.is_close() { ", which could be luck" } else { "" }
+  lead = money(ranked[0] - ranked[1])
+  "With fatigue as assumed, {quoted(plan, winner)} wins by {lead}{caution}."
+}
+
+// `lines` follow the verdict's first sentence, and say what the fatigue tests showed.
+fn expect_findings(lines: [Text], plan: Plan, trials: [PlainTrial]) {
   downward = trials.filter(trial => trial.percent <= 100).reversed()
   upward = trials.filter(trial => trial.percent >= 100)
-  assumed = upward[0]
   lowest = downward[downward.size - 1].percent
   tests = "every fatigue test, from {lowest}% to {upward[upward.size - 1].percent}% of assumed"
   none_leads = "No calendar is dependable: none leads in {tests}."
-  winner = assumed.leader() else {
-    expect lines == ["VERDICT", "With fatigue as assumed, the top calendars tie.", none_leads]
+  winner = upward[0].leader() else {
+    expect lines == [none_leads]
     return
   }
 
   name = quoted(plan, winner)
-  ranked = assumed.nets().sorted().reversed()
-  caution = if assumed.is_close() { ", which could be luck" } else { "" }
-  lead = money(ranked[0] - ranked[1])
-  expect lines[..2] == ["VERDICT", "With fatigue as assumed, {name} wins by {lead}{caution}."]
-  expect_margin(lines[2], plan, downward, "lower", -1)
-  expect_margin(lines[3], plan, upward, "higher", 1)
+  expect_margin(lines[0], plan, downward, "lower", -1)
+  expect_margin(lines[1], plan, upward, "higher", 1)
   if trials.any(trial => trial.leader() != winner) {
-    expect lines[4..] == [none_leads]
+    expect lines[2..] == [none_leads]
   } else if trials.any(trial => trial.is_close()) {
-    expect lines[4..] == [
+    expect lines[2..] == [
       "{name} leads in {tests}.",
       "No calendar is dependable, though, since a lead marked close could be luck.",
     ]
   } else {
-    expect lines[4..] == ["{name} is dependable: it leads in {tests}."]
+    expect lines[2..] == ["{name} is dependable: it leads in {tests}."]
   }
+}
+
+fn expect_verdict(lines: [Text], plan: Plan, assumed: PlainTrial, trials: [PlainTrial]) {
+  expect lines[..2] == ["VERDICT", opening(plan, assumed)]
+  untested = plan.groups.filter(group => group.fatigue == 0.0)
+  if untested.size == plan.groups.size {
+    expect lines[2..]
+      == ["No calendar is dependable: every group's fatigue is 0, so the tests vary nothing."]
+    return
+  }
+
+  end = lines.size - untested.size
+  expect lines[end..]
+    == untested.map(group => "The tests don't vary \"{group.name}\", whose fatigue is 0.")
+  expect_findings(lines[2..end], plan, trials)
 }
 
 fn expect_report(report: Str, plan: Plan) {
@@ -167,7 +186,7 @@ fn expect_report(report: Str, plan: Plan) {
   percents.dedup()
   trials = percents.map(percent => plain_trial(plan, percent))
   expect sections[3] == fatigue_rows(plan, trials)
-  expect_verdict(sections[4], plan, trials)
+  expect_verdict(sections[4], plan, assumed, trials)
 }
 
 fn csv_lines(plan: Plan) -> List<Text> {
@@ -240,6 +259,8 @@ test "each kind of verdict is checked against the plain model" with scenarios {
     "is dependable: it leads",
     "dependable, though",
     "none leads",
+    "the tests vary nothing",
+    "The tests don't vary",
   ]
   expect phrases.filter(phrase => not reports.contains(phrase)) == []
 }

@@ -104,6 +104,20 @@ fn leader_label(plan: Plan, scores: Scores) -> Text {
 fn quoted_name(plan: Plan, calendar: Int) -> Text { "\"{plan.calendars[calendar].name}\"" }
 
 fn verdict(plan: Plan, study: Study) -> List<Text> {
+  // Nobody is left thinking that a group's fatigue was tested when it wasn't.
+  spec nobody_tires = every group in plan.groups { group.fatigue == 0.0 }
+  claim if nobody_tires {
+    result.size == 3
+      and result[2]
+        == "No calendar is dependable: every group's fatigue is 0, so the tests vary nothing."
+  }
+
+  claim every group in plan.groups {
+    if group.fatigue == 0.0 and not nobody_tires {
+      result.has("The tests don't vary \"{group.name}\", whose fatigue is 0.")
+    }
+  }
+
   lowest = study.trials[0].percent
   highest = study.trials[study.trials.size - 1].percent
   scores = study.assumed().scores

@@ -107,6 +107,9 @@ pub fn study_plan(plan: Plan) -> Study {
       }
   }
 
+  // Multiples of 0 are all the same, so they can't show that a calendar is dependable.
+  claim if result.dependable is not none { any group in plan.groups { group.fatigue > 0.0 } }
+
   Study.new(plan.fatigue_tests, percent => scores_under(plan, percent))
 }
 
