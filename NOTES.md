@@ -16,8 +16,6 @@
 - **How rare an event must the estimate of luck allow for?** Groups of over 4,000 aren't rerun. If
   5,000 prospects are expected to make one gift of 200,000 in ten years, never asking them is called
   dependable on about 4 seeds in 10. Rerunning every group would take up to 9 times as long.
-- **Should a fatigue of 0 be tested too?** The tests are percentages of it, so it stays 0 in them
-  all, and a plan with no fatigue can have a dependable calendar. It could be refused or warned of.
 - **Has someone lapsed as soon as their monthly gift ends?** Here they have, even if they made an
   extra gift the month before. They could count as a one-time giver until that gift is too old.
 - **Is the CSV for Excel, or for scripts?** It's UTF-8 with no byte-order mark, which suits scripts.
@@ -27,11 +25,12 @@
 1. A supporter who opts out is never contacted again, not even about a failed payment.
 2. Nobody gets more contacts in a year than their cap allows.
 3. Everyone is in exactly one giving state each month, so nobody is lost or counted twice.
-4. A calendar is called dependable only if it leads under every fatigue assumption that was tested.
-   A tie isn't a lead.
+4. A calendar is called dependable only if it leads in every fatigue test, and those tests vary some
+   group's fatigue. A tie isn't a lead.
 5. Net income is every gift less the cost of every contact that was sent, to the cent.
 6. The comparison is fair: every calendar meets the same supporters with the same luck, and the same
    plan and seed always give the same report.
+7. The report never leaves its reader thinking that a group's fatigue was tested when it wasn't.
 
 ## Other rules that a user would notice
 - A cap is first come, first served, and keeps no room for December. Within a month, a payment

@@ -20,11 +20,18 @@ Those tipping points are rough, since not every percentage is tried. Where calen
 can change the winner sooner, or between two tests that it wins. To try more, list them in
 `fatigue_tests`.
 
-A calendar is **dependable** only if it has the highest net income in every fatigue test, by more
-than luck would explain. Luck is estimated from the invented supporters, and from reruns of each
-group of up to 4,000, so it misses an event that's too rare to turn up in either. Results shift with
-the seed, and less so with more supporters. On four cores, the example takes a second or two, and
-under a minute with a million supporters.
+A calendar is **dependable** only if the tests vary some group's fatigue, and it has the highest net
+income in them all, by more than luck would explain.
+
+The tests are multiples of the plan's own figures, so they can't expose a fatigue that's far too
+low. A fatigue of exactly 0 isn't varied at all, and the verdict ends by naming each such group. If
+every group's is 0, it says only who wins, and that no calendar is dependable.
+
+Luck is estimated from the invented supporters, and from reruns of each group of up to 4,000, so it
+misses an event that's too rare to turn up in either.
+
+Results shift with the seed, and less so with more supporters. On four cores, the example takes a
+second or two, and under a minute with a million supporters.
 
 It exits with 1 for a bad plan, 2 for a bad command line or an unreadable file, and 3 if output was
 lost.
@@ -104,17 +111,21 @@ Every calendar meets the same people with the same luck. No new donors are recru
 - **Net income,** for a year or for all ten, is what was raised less what was spent, to the cent.
   Calendars are ranked by it.
 - **Dependable.** The plan's fatigue and every one of `fatigue_tests` are simulated, and they alone
-  are the tests. A calendar is judged dependable if, and only if, its net income is strictly the
-  highest in them all and no lead is close. A lead is close just when the estimate of luck covers
+  are the tests. A plan is refused unless one of them differs from 100%. A calendar is judged
+  dependable if, and only if, some group's fatigue is above 0, its net income is strictly the
+  highest in every test, and no lead is close. A lead is close just when the estimate of luck covers
   its margin over some rival. That estimate is only tested.
+- **Untested fatigue.** If every group's fatigue is 0, the verdict's second and last sentence says
+  so, and that no calendar is dependable. If only some groups' is, it has a line that names each.
+  The place of those lines, and that no other group gets one, are only tested.
 - **Tipping points.** One is found on a side if, and only if, there's a winner as assumed and it
   doesn't lead some test on that side. It's two simulations one percent apart, each run under the
   fatigue that it names, and the winner leads only in the nearer. It lies no further out than the
   nearest such test, but the winner may also lose at a nearer percentage that wasn't tried. The
   report's sentence for it gives that side and that percentage.
 
-The proofs stop at the printing, apart from the start of that sentence. Nor do they say that a
-percentage scales anyone's fatigue rightly, or who opts out, cancels or lapses when.
+The proofs stop at the printing, apart from the verdict's sentences that are named above. Nor do
+they say that a percentage scales anyone's fatigue rightly, or who opts out, cancels or lapses when.
 
 **Only tested:**
 - The amounts, the moves between states, the changes in interest, and whether a lead is close. They

@@ -80,9 +80,17 @@ pub Plan is Json
 
 pub fn Plan.supporters(self) -> Int { @groups.sum(group => group.supporters) }
 
+// The fatigue tests are multiples of each group's own, so without any they vary nothing.
+pub fn Plan.has_fatigue(self) -> Bool { @groups.any(group => group.fatigue > 0.0) }
+
 pub data InvalidPlan { message: Text }
 
 pub fn read(source: [u8]) -> Plan {
+  // There's always a test that differs from the assumed fatigue.
+  claim if succeeds {
+    any percent in result.fatigue_tests { percent != as_assumed }
+  }
+
   plan = json.decode_strict<Plan>(source) catch e { fail InvalidPlan { message: "{e}" } }
   if plan.problem() is some(message) { fail InvalidPlan { message } }
   plan

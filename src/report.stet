@@ -126,9 +126,17 @@ fn verdict(plan: Plan, study: Study) -> List<Text> {
     lead = money(scores.lead())
     caution = if scores.is_close { ", which could be luck" } else { "" }
     lines.push("With fatigue as assumed, {quoted_name(plan, winner)} wins by {lead}{caution}.")
-    for side in Side.all { lines.push(margin_for_error(plan, study, side)) }
   } else {
     lines.push("With fatigue as assumed, the top calendars tie.")
+  }
+
+  if not plan.has_fatigue() {
+    lines.push("No calendar is dependable: every group's fatigue is 0, so the tests vary nothing.")
+    return lines
+  }
+
+  if scores.leader() is not none {
+    for side in Side.all { lines.push(margin_for_error(plan, study, side)) }
   }
 
   tests = "every fatigue test, from {lowest}% to {highest}% of assumed"
@@ -141,7 +149,8 @@ fn verdict(plan: Plan, study: Study) -> List<Text> {
     lines.push("No calendar is dependable: none leads in {tests}.")
   }
 
-  lines
+  untested = plan.groups.filter(group => group.fatigue == 0.0)
+  lines + untested.map(group => "The tests don't vary \"{group.name}\", whose fatigue is 0.")
 }
 
 // Says how wrong the fatigue assumption must be, in one direction, to change the winner.

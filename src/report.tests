@@ -1,9 +1,11 @@
+import ./plan { Group }
 import ./samples { appeals, quiet_group, quiet_plan }
 
 // The verdict on calendars A and B, where `run` gives their scores.
 fn verdict_on(percents: [Percent], run: pure fn(Percent) -> Scores) -> List<Text> {
-  plan = Plan { ..quiet_plan(quiet_group()), calendars: [appeals("A", []), appeals("B", [])] }
-  verdict(plan, Study.new(percents, run))
+  group = Group { ..quiet_group(), fatigue: 0.1 }
+  plan = Plan { ..quiet_plan(group), calendars: [appeals("A", []), appeals("B", [])] }
+  verdict(plan, Study.new(percents, plan.has_fatigue(), run))
 }
 
 test "a dependable winner" {

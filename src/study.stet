@@ -22,6 +22,7 @@ pub data TippingPoint { held: Trial, lost: Trial }
 
 pub type Study {
   pub readonly trials: List<Trial>,  // from the lowest fatigue to the highest
+  has_fatigue: Bool,                 // whether the trials had any fatigue to vary
   pub readonly dependable: Int?,
   pub readonly if_lower: TippingPoint? = none,
   pub readonly if_higher: TippingPoint? = none,
@@ -29,16 +30,17 @@ pub type Study {
   claim @trials.any(trial => trial.percent == as_assumed)
   claim every at in 1..@trials.size { @trials[at - 1].percent < @trials[at].percent }
 
-  // A calendar is called dependable only if it leads in every trial, by more than luck.
+  // A calendar is called dependable only if the trials vary some fatigue, and it leads in them all
+  // by more than luck.
   claim if @dependable is some(calendar) {
-    every trial in @trials {
+    @has_fatigue and every trial in @trials {
       beats_all(trial.scores.nets, calendar) and not trial.scores.is_close
     }
   }
 
   // One that does is always called dependable.
   claim every calendar: Int {
-    if every trial in @trials {
+    if @has_fatigue and every trial in @trials {
       beats_all(trial.scores.nets, calendar) and not trial.scores.is_close
     } {
       @dependable == calendar
@@ -108,9 +110,14 @@ pub fn study_plan(plan: Plan) -> Study {
   }
 
   // Multiples of 0 are all the same, so they can't show that a calendar is dependable.
-  claim if result.dependable is not none { any group in plan.groups { group.fatigue > 0.0 } }
+  claim if result.dependable is not none {
+    any group in plan.groups { group.fatigue > 0.0 }
+  }
 
-  Study.new(plan.fatigue_tests, percent => scores_under(plan, percent))
+  // One group's fatigue is enough, though.
+  claim result.has_fatigue == any group in plan.groups { group.fatigue > 0.0 }
+
+  Study.new(plan.fatigue_tests, plan.has_fatigue(), percent => scores_under(plan, percent))
 }
 
 fn scores_under(plan: Plan, percent: Percent) -> Scores {
@@ -121,7 +128,9 @@ fn scores_under(plan: Plan, percent: Percent) -> Scores {
 }
 
 // Tries the assumed fatigue and each of `percents`. `run` scores the calendars under one of them.
-pub fn Study.new(percents: [Percent], run: pure fn(Percent) -> Scores) -> Study {
+pub fn Study.new(percents: [Percent], has_fatigue: Bool, run: pure fn(Percent) -> Scores) -> Study {
+  claim result.has_fatigue == has_fatigue
+
   // No assumption is skipped, and each trial is run under its own.
   claim every percent in percents { result.trials.any(trial => trial.percent == percent) }
   claim every trial in result.trials { trial.scores == run(trial.percent) }
@@ -136,12 +145,13 @@ pub fn Study.new(percents: [Percent], run: pure fn(Percent) -> Scores) -> Study 
   tested.add(as_assumed)
   trials = tested.keys().sorted().map(percent => Trial { percent, scores: run(percent) })
   if constant_leader(trials) is some(calendar) {
-    is_close = trials.any(trial => trial.scores.is_close)
-    return Study { trials, dependable: if is_close { none } else { calendar } }
+    is_dependable = has_fatigue and not trials.any(trial => trial.scores.is_close)
+    return Study { trials, has_fatigue, dependable: if is_dependable { calendar } else { none } }
   }
 
   Study {
     trials,
+    has_fatigue,
     dependable: none,
     if_lower: find_tipping_point(trials, :lower, run),
     if_higher: find_tipping_point(trials, :higher, run),

@@ -3,7 +3,8 @@
 # the largest amounts. The answers are worked out by hand.
 set -eu
 
-# Writes a plan in which everyone gives monthly and answers every appeal, and nobody tires.
+# Writes a plan in which everyone gives monthly and answers every appeal. Their fatigue isn't 0, so
+# a calendar can be dependable, but it's too small to change any answer.
 write_plan() {
   supporters=$1
   months=$2
@@ -16,7 +17,7 @@ write_plan() {
   "groups": [{
     "name": "All", "supporters": $supporters, "starts_as": "monthly",
     "gift": 1000000, "monthly_gift": 1000000,
-    "response": 1, "lapsed_response": 0, "monthly_response": 0, "opt_out": 0, "fatigue": 0
+    "response": 1, "lapsed_response": 0, "monthly_response": 0, "opt_out": 0, "fatigue": 1e-300
   }],
   "calendars": [
     { "name": "Silent", "mailings": [] },
