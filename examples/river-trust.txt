@@ -28,4 +28,5 @@ VERDICT
 With fatigue as assumed, "Quarterly" wins by 68,222.35.
 If fatigue is 25% lower (75% of assumed), "Every month" wins instead.
 If fatigue is 18% higher (118% of assumed), "Year end only" wins instead.
+Take these as rough: with another seed, or at an untried percentage, the winner may change sooner.
 No calendar is dependable: none leads in every fatigue test, from 25% to 400% of assumed.

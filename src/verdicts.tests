@@ -178,3 +178,64 @@ test "a plan in which everyone tires gets no warning" with scenarios {
     "Often" is dependable: it leads in every fatigue test, from 50% to 200% of assumed.
     """)
 }
+
+test "a tipping point is called rough" with scenarios {
+  groups = [donors("New", 40, fatigue: 0.2)]
+  expect_report(plan_of(groups, [25, 400], once()), """
+    Ten years of 40 invented supporters (seed 1)
+
+    INCOME    Raised  Mailing cost  Net income  Net in year 1  Net in year 10
+    Often   2,977.92      2,064.00      913.92         645.21         -114.01
+    Once      650.77        390.00      260.77          78.42           64.03
+
+    SUPPORTERS  Remaining  Monthly  Lapsed  Opted out  Worn out  Contacts  Held back
+    Often               3        0      37         16        40     2,064          0
+    Once                2        0      38          2        15       390          0
+    People are counted at the end of year 10. Remaining: not lapsed, so it includes Monthly.
+    Worn out: opted out, or under half their first interest. Held back: contacts that a cap stopped.
+
+    NET INCOME BY FATIGUE     Often    Once         Leader
+    25% of assumed         6,024.87  512.69          Often
+    As assumed               913.92  260.77  Often (close)
+    400% of assumed         -628.49   81.34           Once
+    Close: the lead is small enough to be luck, so another seed could change it.
+
+    VERDICT
+    With fatigue as assumed, "Often" wins by 653.15, which could be luck.
+    It still wins if fatigue is 75% lower, the furthest tested.
+    If fatigue is 35% higher (135% of assumed), "Once" wins instead.
+    Take these as rough: with another seed, or at an untried percentage, the winner may change sooner.
+    No calendar is dependable: none leads in every fatigue test, from 25% to 400% of assumed.
+    """)
+}
+
+test "that comes after both sides, and an untested group comes last" with scenarios {
+  groups = [Group { ..donors("Board", 1, fatigue: 0.0), gift: 5 }, donors("New", 40, fatigue: 0.4)]
+  expect_report(plan_of(groups, [25, 400], once()), """
+    Ten years of 41 invented supporters (seed 1)
+
+    INCOME    Raised  Mailing cost  Net income  Net in year 1  Net in year 10
+    Often   1,715.81      1,889.00     -173.19         574.79         -118.63
+    Once      557.63        400.00      157.63          77.42           18.55
+
+    SUPPORTERS  Remaining  Monthly  Lapsed  Opted out  Worn out  Contacts  Held back
+    Often               1        0      40         23        40     1,889          0
+    Once                3        0      38          2        37       400          0
+    People are counted at the end of year 10. Remaining: not lapsed, so it includes Monthly.
+    Worn out: opted out, or under half their first interest. Held back: contacts that a cap stopped.
+
+    NET INCOME BY FATIGUE     Often    Once        Leader
+    25% of assumed         3,838.34  393.53         Often
+    As assumed              -173.19  157.63  Once (close)
+    400% of assumed         -486.84   29.92  Once (close)
+    Close: the lead is small enough to be luck, so another seed could change it.
+
+    VERDICT
+    With fatigue as assumed, "Once" wins by 330.82, which could be luck.
+    If fatigue is 33% lower (67% of assumed), "Often" wins instead.
+    It still wins if fatigue is 300% higher, the furthest tested.
+    Take these as rough: with another seed, or at an untried percentage, the winner may change sooner.
+    No calendar is dependable: none leads in every fatigue test, from 25% to 400% of assumed.
+    The tests don't vary "Board", whose fatigue is 0.
+    """)
+}
