@@ -145,7 +145,11 @@ fn expect_findings(lines: [Text], plan: Plan, trials: [PlainTrial]) {
   expect_margin(lines[0], plan, downward, "lower", -1)
   expect_margin(lines[1], plan, upward, "higher", 1)
   if trials.any(trial => trial.leader() != winner) {
-    expect lines[2..] == [none_leads]
+    // On that test's side, the sentence gives a tipping point.
+    expect lines[2..] == [
+      "Take these as rough: with another seed, or at an untried percentage, the winner may change sooner.",
+      none_leads,
+    ]
   } else if trials.any(trial => trial.is_close()) {
     expect lines[2..] == [
       "{name} leads in {tests}.",
@@ -258,6 +262,7 @@ test "each kind of verdict is checked against the plain model" with scenarios {
     "which could be luck",
     "is dependable: it leads",
     "dependable, though",
+    "Take these as rough",
     "none leads",
     "the tests vary nothing",
     "The tests don't vary",

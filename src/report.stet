@@ -103,6 +103,9 @@ fn leader_label(plan: Plan, scores: Scores) -> Text {
 
 fn quoted_name(plan: Plan, calendar: Int) -> Text { "\"{plan.calendars[calendar].name}\"" }
 
+const rough_warning =
+  "Take these as rough: with another seed, or at an untried percentage, the winner may change sooner."
+
 fn verdict(plan: Plan, study: Study) -> List<Text> {
   // Nobody is left thinking that a group's fatigue was tested when it wasn't.
   spec nobody_tires = every group in plan.groups { group.fatigue == 0.0 }
@@ -116,6 +119,11 @@ fn verdict(plan: Plan, study: Study) -> List<Text> {
     if group.fatigue == 0.0 and not nobody_tires {
       result.has("The tests don't vary \"{group.name}\", whose fatigue is 0.")
     }
+  }
+
+  // No tipping point is given without a warning after it.
+  claim every at, line in result {
+    if line.starts_with("If fatigue is") { result[at + 1..].has(rough_warning) }
   }
 
   lowest = study.trials[0].percent
