@@ -9,10 +9,6 @@
   and no value put on the supporters who remain afterward.
 - **How does interest move?** The spec gives no formula. The one in README.md, and the defaults for
   the optional assumptions, are invented and haven't been fitted to any charity's data.
-- **Must a tipping point be the very nearest?** The search halves the gap before the nearest test
-  that the winner doesn't lead, so it can pass over a nearer change that luck makes. The example, at
-  a tenth of its size and with seed 34, reports 36% lower, though 1% lower changes the winner too.
-  Trying every percentage would be exact, but takes about 20 times as long.
 - **How rare an event must the estimate of luck allow for?** Groups of over 4,000 aren't rerun. If
   5,000 prospects are expected to make one gift of 200,000 in ten years, never asking them is called
   dependable on about 4 seeds in 10. Rerunning every group would take up to 9 times as long.

@@ -14,11 +14,12 @@ and the least over ten years. It ends:
     With fatigue as assumed, "Quarterly" wins by 68,222.35.
     If fatigue is 25% lower (75% of assumed), "Every month" wins instead.
     If fatigue is 18% higher (118% of assumed), "Year end only" wins instead.
+    Take these as rough: with another seed, or at an untried percentage, the winner may change sooner.
     No calendar is dependable: none leads in every fatigue test, from 25% to 400% of assumed.
 
-Those tipping points are rough, since not every percentage is tried. Where calendars run close, luck
-can change the winner sooner, or between two tests that it wins. To try more, list them in
-`fatigue_tests`.
+A tipping point need not be the very nearest, since not every percentage is tried. Where calendars
+run close, luck can change the winner sooner, or between two tests that it wins. To try more, list
+them in `fatigue_tests`.
 
 A calendar is **dependable** only if the tests vary some group's fatigue, and it has the highest net
 income in them all, by more than luck would explain.
@@ -122,7 +123,7 @@ Every calendar meets the same people with the same luck. No new donors are recru
   doesn't lead some test on that side. It's two simulations one percent apart, each run under the
   fatigue that it names, and the winner leads only in the nearer. It lies no further out than the
   nearest such test, but the winner may also lose at a nearer percentage that wasn't tried. The
-  report's sentence for it gives that side and that percentage.
+  report's sentence for it gives that side and that percentage, and a later line calls it rough.
 
 The proofs stop at the printing, apart from the verdict's sentences that are named above. Nor do
 they say that a percentage scales anyone's fatigue rightly, or who opts out, cancels or lapses when.

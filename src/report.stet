@@ -103,8 +103,7 @@ fn leader_label(plan: Plan, scores: Scores) -> Text {
 
 fn quoted_name(plan: Plan, calendar: Int) -> Text { "\"{plan.calendars[calendar].name}\"" }
 
-const rough_warning =
-  "Take these as rough: with another seed, or at an untried percentage, the winner may change sooner."
+const rough_warning = "Take these as rough: with another seed, or at an untried percentage, the winner may change sooner."
 
 fn verdict(plan: Plan, study: Study) -> List<Text> {
   // Nobody is left thinking that a group's fatigue was tested when it wasn't.
@@ -144,7 +143,9 @@ fn verdict(plan: Plan, study: Study) -> List<Text> {
   }
 
   if scores.leader() is not none {
-    for side in Side.all { lines.push(margin_for_error(plan, study, side)) }
+    lines.push(margin_for_error(plan, study, :lower))
+    lines.push(margin_for_error(plan, study, :higher))
+    if study.if_lower is not none or study.if_higher is not none { lines.push(rough_warning) }
   }
 
   tests = "every fatigue test, from {lowest}% to {highest}% of assumed"
@@ -157,8 +158,14 @@ fn verdict(plan: Plan, study: Study) -> List<Text> {
     lines.push("No calendar is dependable: none leads in {tests}.")
   }
 
+  prove every at, line in lines {
+    if line.starts_with("If fatigue is") { at < 4 and lines.size > 4 and lines[4] == rough_warning }
+  }
+
   untested = plan.groups.filter(group => group.fatigue == 0.0)
-  lines + untested.map(group => "The tests don't vary \"{group.name}\", whose fatigue is 0.")
+  notes = untested.map(group => "The tests don't vary \"{group.name}\", whose fatigue is 0.")
+  prove every note in notes { not note.starts_with("If fatigue is") }
+  lines + notes
 }
 
 // Says how wrong the fatigue assumption must be, in one direction, to change the winner.
@@ -173,6 +180,8 @@ fn margin_for_error(plan: Plan, study: Study, side: Side) -> Text {
     lost = point.lost.percent
     result.starts_with("If fatigue is {lost - as_assumed}% higher ({lost}% of assumed), ")
   }
+
+  claim if study.tipping_point(side) is none { not result.starts_with("If fatigue is") }
 
   if study.tipping_point(side) is some(found) {
     change = match found.lost.scores.leader() {

@@ -37,6 +37,7 @@ test "a winner that's beaten on one side and tied on the other" {
   expect lines[2..] == [
     `If fatigue is 40% lower (60% of assumed), "B" wins instead.`,
     "If fatigue is 30% higher (130% of assumed), the top calendars tie.",
+    "Take these as rough: with another seed, or at an untried percentage, the winner may change sooner.",
     "No calendar is dependable: none leads in every fatigue test, from 0% to 200% of assumed.",
   ]
 }
