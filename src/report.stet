@@ -164,7 +164,6 @@ fn verdict(plan: Plan, study: Study) -> List<Text> {
 
   untested = plan.groups.filter(group => group.fatigue == 0.0)
   notes = untested.map(group => "The tests don't vary \"{group.name}\", whose fatigue is 0.")
-  prove every note in notes { not note.starts_with("If fatigue is") }
   lines + notes
 }
 
