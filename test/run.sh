@@ -42,3 +42,16 @@ to_full_disk() { "$@" > /dev/full; }
 
 expect_exit 3 to_full_disk "$PROGRAM" --help
 expect_text err 'the output is incomplete'
+
+# Whatever a command line would have printed, losing it exits with 3. One that prints nothing keeps
+# its exit code.
+sed 's/"supporters": [0-9]*/"supporters": 5/' "$example" > small.json
+words='-h --help --csv --version small.json empty.json missing'
+for first in '' $words; do
+  for second in '' $words; do
+    code_when_full=0
+    "$PROGRAM" $first $second > out 2> err || code_when_full=$?
+    if [ -s out ]; then code_when_full=3; fi
+    expect_exit $code_when_full to_full_disk "$PROGRAM" $first $second
+  done
+done
