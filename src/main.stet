@@ -26,8 +26,21 @@ fn report_error(exit_code: u8, message: Str) -> u8 {
   io.report(exit_code, "goodwill: {system.unquoted_line(message)}")
 }
 
+// Returns the exit code. The help comes here too, since `cli` would exit with 101 if it was lost.
+fn print_output(output: Str) -> u8 {
+  io.with_stdout(print => print(output)) catch e {
+    return report_error(3, "the output is incomplete: {e.text()}")
+  }
+
+  0
+}
+
 fn main() -> u8 {
-  options = cli.read<Options>("goodwill") catch e { return cli.report(e) }
+  options = cli.read<Options>("goodwill", prints_help: false) catch e {
+    if e.reason != :help { return cli.report(e) }
+    return print_output(e.help.map(line => "{line.unquoted()}\n").join(""))
+  }
+
   source = io.read(options.plan.path()) catch e { return report_error(2, "{e}") }
   plan = plans.read(source) catch e { return report_error(1, "{options.plan.text()}: {e.message}") }
   output = if options.csv {
@@ -36,9 +49,5 @@ fn main() -> u8 {
     compare(plan)
   }
 
-  io.with_stdout(print => print(output)) catch e {
-    return report_error(3, "the output is incomplete: {e.text()}")
-  }
-
-  0
+  print_output(output)
 }

@@ -40,6 +40,19 @@ test "a bad plan exits with 1, and a bad command line with 2" with scenarios {
   })
 }
 
+test "the help is printed a line at a time" with scenarios {
+  help = """
+    usage: goodwill [options] PLAN
+    Compares appeal calendars by ten years of income and by the supporters they wear out.
+      PLAN   a JSON file of donor groups, rates, costs and calendars
+      --csv  print each calendar's months as CSV, in place of the report
+      -h, --help
+    """
+  with_tool(() => {
+    expect run_command("--help") == CommandResult { stdout: "{help}\n" }
+  })
+}
+
 test "a reader that goes away ends the tool with 141" with scenarios {
   set_time_limit(120s)
   with_tool(() => {
