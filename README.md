@@ -8,6 +8,11 @@ and who's left, and then how wrong your fatigue assumption must be to change the
     out/goodwill examples/river-trust.json
     out/goodwill --csv examples/river-trust.json    # each calendar month by month, for a spreadsheet
 
+The CSV has no byte-order mark, so import it as UTF-8.
+
+The winner is the calendar with the highest net income over the ten years. Nothing is discounted,
+and no value is put on the supporters who remain afterward.
+
 In [the example's report](examples/river-trust.txt), appealing every month nets the most in year 1
 and the least over ten years. It ends:
 
@@ -29,7 +34,10 @@ low. A fatigue of exactly 0 isn't varied at all, and the verdict ends by naming 
 every group's is 0, it says only who wins, and that no calendar is dependable.
 
 Luck is estimated from the invented supporters, and from reruns of each group of up to 4,000, so it
-misses an event that's too rare to turn up in either.
+misses an event that's too rare to turn up in either. Larger groups aren't rerun. **If your income
+hangs on a few rare, large gifts, split that group into groups of 1,000 or fewer.** With 5,000
+prospects and one expected gift, never asking was dependable on 16 seeds in 30, and on none once
+they were split into five.
 
 Results shift with the seed, and less so with more supporters. On four cores, the example takes a
 second or two, and under a minute with a million supporters.
@@ -91,6 +99,9 @@ multiplied by it, and their chances of opting out and canceling are divided by i
 4. A one-time giver who hasn't given for too long lapses.
 
 Every calendar meets the same people with the same luck. No new donors are recruited.
+
+The formula for interest and the defaults in `assumptions` are invented. They weren't fitted to any
+charity's data.
 
 ## What's proved, and what's tested
 **Proved,** for every plan and every run that finishes:
