@@ -120,7 +120,13 @@ fn verdict(plan: Plan, study: Study) -> List<Text> {
     }
   }
 
-  // No tipping point is given without a warning after it.
+  // Each side's tipping point is given, and none without a warning after it.
+  claim every side: Side {
+    if study.tipping_point(side) is not none and not nobody_tires {
+      result.has(margin_for_error(plan, study, side))
+    }
+  }
+
   claim every at, line in result {
     if line.starts_with("If fatigue is") { result[at + 1..].has(rough_warning) }
   }
@@ -158,6 +164,7 @@ fn verdict(plan: Plan, study: Study) -> List<Text> {
     lines.push("No calendar is dependable: none leads in {tests}.")
   }
 
+  // The warning follows the heading, the winner and the two sides.
   prove every at, line in lines {
     if line.starts_with("If fatigue is") { at < 4 and lines.size > 4 and lines[4] == rough_warning }
   }
