@@ -5,11 +5,15 @@
 2. Nobody gets more contacts in any twelve months in a row than their cap allows.
 3. Everyone is in exactly one giving state each month, so nobody is lost or counted twice.
 4. A calendar is called dependable only if it leads in every fatigue test, and those tests vary some
-   group's fatigue. A tie isn't a lead.
+   group's fatigue. With `--group`, it has to be that group's. A tie isn't a lead.
 5. Net income is every gift less the cost of every contact that was sent, to the cent.
 6. The comparison is fair: every calendar meets the same supporters with the same luck, and the same
    plan and seed always give the same report.
 7. The report never leaves its reader thinking that a group's fatigue was tested when it wasn't.
+8. The groups add up to the whole plan, to the cent and the person, in every month, calendar and
+   fatigue test. A group that's shown alone has the people and luck that it has in the whole plan.
+9. Under "Best mix", each group has exactly the results that it has under its chosen calendar.
+10. With fatigue as assumed, "Best mix" nets more than every single calendar.
 
 ## Other rules that a user would notice
 - A cap is first come, first served, and keeps no room for December. Within a month, a payment
@@ -26,7 +30,8 @@
 - The report's "Monthly" leaves out those with a failed payment, and its "Remaining" includes them.
   "Remaining" also includes those who have opted out and haven't yet lapsed.
 - A lead is "close" if, against any rival, it's within two standard deviations of luck. So a plan
-  with four supporters or fewer never has a dependable calendar.
+  with four supporters or fewer never has a dependable calendar. Nor does a group that small when
+  it's shown alone, and it never switches calendars in a mix.
 - Luck is estimated twice, and the larger counts: from the plan's supporters, and from rerunning its
   small groups with new people. A group of up to 1,000 is rerun 8 times, up to 2,000 4 times, and up
   to 4,000 twice. Reruns add nothing to any figure.
@@ -34,4 +39,11 @@
   group is never contacted.
 - A plan has to list at least one fatigue test other than 100.
 - Calendars' names have to differ, and so do groups', by more than case, spaces at their ends, or
-  how an accent was typed.
+  how an accent was typed. `--group` matches its NAME in the same way.
+- With `--group`, the verdict names no other group, even one whose fatigue is 0.
+- In a mix, a calendar only has to beat the starting one by more than luck, and not the others. So a
+  group can pass over the calendar that nets it the most, if that one's gain could be luck.
+- Ties for the starting calendar, or among those that a group could switch to, go to the one that's
+  first in the plan.
+- `--mix` refuses a plan that has its own "Best mix", compared as for repeats, even if no group would
+  switch.
