@@ -5,6 +5,7 @@ import ./noise { Noise }
 import ./plan { Calendar, GivingState, Group, Money, Percent, Plan }
 import ./random_plans { any_plan }
 import ./reruns { rerun_noise }
+import ./scope { Scope }
 import ./simulation { simulate_plan }
 
 data Event { month: Int, cents: Int }
@@ -135,11 +136,13 @@ pub data PlainMonth {
 // `nets` has the cents that each supporter brought in.
 pub data PlainOutcome { months: List<PlainMonth>, nets: List<Int> }
 
-fn plain_outcome(plan: Plan, calendar: Calendar, percent: Int) -> PlainOutcome {
-  var months = List.filled(120, PlainMonth {}), nets = List<Int>()
-  for group in plan.groups {
+fn plain_outcome(plan: Plan, calendar: Calendar, percent: Int, only: Int?) -> PlainOutcome {
+  var months = List.filled(120, PlainMonth {}), nets = List<Int>(), id = -1
+  for at, group in plan.groups {
     for _ in 0..group.supporters {
-      diary = diary_of(plan, group, calendar, nets.size, percent)
+      id += 1
+      if only is not none and only != at { continue }
+      diary = diary_of(plan, group, calendar, id, percent)
       nets.push(diary.net())
       for gift in diary.gifts { months[gift.month].raised += gift.cents }
       for month in diary.held_back { months[month].held_back += 1 }
@@ -159,14 +162,15 @@ fn plain_outcome(plan: Plan, calendar: Calendar, percent: Int) -> PlainOutcome {
   PlainOutcome { months, nets }
 }
 
-// Every calendar, under one fatigue assumption.
-pub data PlainTrial { plan: Plan, percent: Int, outcomes: List<PlainOutcome> }
+// Every calendar, under one fatigue assumption. `only` is the one group that counts, if any.
+pub data PlainTrial { plan: Plan, percent: Int, only: Int?, outcomes: List<PlainOutcome> }
 
-pub fn plain_trial(plan: Plan, percent: Int) -> PlainTrial {
+pub fn plain_trial(plan: Plan, percent: Int, only: Int? = none) -> PlainTrial {
   PlainTrial {
     plan,
     percent,
-    outcomes: plan.calendars.map(calendar => plain_outcome(plan, calendar, percent)),
+    only,
+    outcomes: plan.calendars.map(calendar => plain_outcome(plan, calendar, percent, only)),
   }
 }
 
@@ -198,11 +202,12 @@ const plain_reruns = 8
 // For each calendar, the cents that each new person brought in.
 fn PlainTrial.rerun_nets(self) -> List<List<Int>> {
   @plan.calendars.map(calendar => {
-    var nets = List<Int>()
+    var nets = List<Int>(), id = @plan.groups.sum(group => group.supporters) - 1
     for _ in 0..plain_reruns {
-      for group in @plan.groups {
+      for at, group in @plan.groups {
         for _ in 0..group.supporters {
-          id = @outcomes[0].nets.size + nets.size
+          id += 1
+          if @only is not none and @only != at { continue }
           nets.push(diary_of(@plan, group, calendar, id, @percent).net())
         }
       }
@@ -234,9 +239,9 @@ fn expect_limit_of_luck(noise: Noise, a: Int, b: Int, variance: F64) {
   expect not noise.could_explain(a, b, Money.units(limit + 2))
 }
 
-fn expect_same_as_plain(plan: Plan, percent: Percent) {
-  plain = plain_trial(plan, percent)
-  simulation = simulate_plan(plan, percent)
+fn expect_same_as_plain(plan: Plan, percent: Percent, scope: Scope = Scope {}) {
+  plain = plain_trial(plan, percent, scope.group)
+  simulation = simulate_plan(plan, percent, scope)
   expect simulation.outcomes.size == plain.outcomes.size
   for at, outcome in simulation.outcomes {
     for month, totals in outcome.months {
@@ -254,7 +259,7 @@ fn expect_same_as_plain(plan: Plan, percent: Percent) {
   }
 
   // Few leads are near the limit of luck, so check the limit itself for each pair.
-  reruns = rerun_noise(plan, percent)
+  reruns = rerun_noise(plan, percent, scope)
   rerun_nets = plain.rerun_nets()
   for a in 0..plain.outcomes.size {
     for b in 0..plain.outcomes.size {
@@ -272,6 +277,11 @@ fn expect_same_as_plain(plan: Plan, percent: Percent) {
 
 test "every month matches the plain version, to the cent" (seed: Int, percent: Percent) {
   expect_same_as_plain(any_plan(seed), percent)
+}
+
+test "so does each group's, with the luck it has in the whole plan" (seed: Int, percent: Percent) {
+  plan = any_plan(seed)
+  for group in 0..plan.groups.size { expect_same_as_plain(plan, percent, Scope { group }) }
 }
 
 test "the plain version agrees at every default fatigue test, on leads of each kind" {

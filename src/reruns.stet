@@ -7,6 +7,7 @@ import parallel
 import ./noise { Noise }
 import ./plan { Headcount, Percent, Plan }
 import ./schedule { Schedule }
+import ./scope { Scope, whole_plan }
 import ./simulation { Simulation }
 import ./supporter { Supporter }
 
@@ -21,20 +22,27 @@ table rerun_count(supporters: Headcount) -> Int {
 }
 
 // The noise that the small groups make, averaged over their reruns.
-pub fn rerun_noise(plan: Plan, percent: Percent) -> Noise {
+pub fn rerun_noise(plan: Plan, percent: Percent, scope: Scope = whole_plan) -> Noise {
   schedules = plan.calendars.map(calendar => Schedule.new(calendar))
-  parts = parallel.filled_by(most_reruns, rerun => run_again(plan, percent, schedules, rerun))
+  parts =
+    parallel.filled_by(most_reruns, rerun => run_again(plan, percent, scope, schedules, rerun))
   var whole = Noise.new(schedules.size)
   for part in parts { whole.add(part) }
   whole
 }
 
-fn run_again(plan: Plan, percent: Percent, schedules: [Schedule], rerun: Int) -> Noise {
+fn run_again(
+  plan: Plan,
+  percent: Percent,
+  scope: Scope,
+  schedules: [Schedule],
+  rerun: Int,
+) -> Noise {
   var simulation = Simulation.new(schedules.size)
 
   // Each rerun's people are numbered on from the last's, so that nobody's luck is used twice.
-  var first = (rerun + 1) * plan.supporters()
-  for group in plan.groups {
+  var first = (rerun + 1) * plan.supporters() + scope.first_supporter(plan)
+  for group in scope.groups(plan) {
     count = rerun_count(group.supporters)
     if rerun < count {
       for id in first..first + group.supporters {

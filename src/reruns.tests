@@ -10,3 +10,16 @@ test "a group of up to 4,000 counts once, however often it's rerun, and a larger
   if supporters <= 4000 { once.record([0, -10], F64(supporters)) }
   expect rerun_noise(plan, 100) == once
 }
+
+// Gifts are small and all alike, so the sums are exact.
+test "a group's reruns are the ones that it has in the whole plan, whatever the others' sizes" {
+  calendars = [appeals("None", []), appeals("Yearly", [12])]
+  groups = [4001, 3, 1001, 2001].map(supporters => {
+    Group { ..quiet_group(), supporters, response: 0.3, lapsed_response: 0.1 }
+  })
+
+  plan = Plan { ..quiet_plan(quiet_group()), groups, calendars }
+  var total = Noise.new(2)
+  for group in 0..groups.size { total.add(rerun_noise(plan, 100, Scope { group })) }
+  expect total == rerun_noise(plan, 100) and total != Noise.new(2)
+}

@@ -6,6 +6,7 @@ import ./noise { Noise }
 import ./outcome { Outcome, net_cents }
 import ./plan { Group, Money, Percent, Plan }
 import ./schedule { Schedule }
+import ./scope { Scope, whole_plan }
 import ./scores { Scores }
 import ./supporter { Supporter }
 
@@ -17,26 +18,30 @@ pub data Simulation {
   noise: Noise,
 }
 
-pub fn simulate_plan(plan: Plan, percent: Percent) -> Simulation {
-  // Every calendar's results count each of the plan's supporters once, and nobody else.
+pub fn simulate_plan(plan: Plan, percent: Percent, scope: Scope = whole_plan) -> Simulation {
+  // Every calendar's results count each of the scope's supporters once, and nobody else.
+  spec first_id = headcount(plan.groups[..scope.group else 0])
+  spec end_id = headcount(if scope.group is some(at) { plan.groups[..at + 1] } else { plan.groups })
   claim result.outcomes.size == plan.calendars.size
   claim every at, calendar in plan.calendars {
-    covers(result.outcomes[at], plan, percent, Schedule.new(calendar), 0, headcount(plan.groups))
+    covers(result.outcomes[at], plan, percent, Schedule.new(calendar), first_id, end_id)
   }
 
   schedules = plan.calendars.map(calendar => Schedule.new(calendar))
-  count = plan.supporters()
+  first = scope.first_supporter(plan)
+  count = scope.supporters(plan)
 
   // A proof can't follow `parallel.fold`, so the parts are joined in a plain loop.
   parts = parallel.filled_by(part_count, part => {
-    simulate_part(plan, percent, schedules, part_start(count, part), part_start(count, part + 1))
+    end = first + part_start(count, part + 1)
+    simulate_part(plan, percent, schedules, first + part_start(count, part), end)
   })
 
   var whole = Simulation.new(schedules.size)
   for done, part in parts {
     invariant whole.outcomes.size == schedules.size
     invariant every at, schedule in schedules {
-      covers(whole.outcomes[at], plan, percent, schedule, 0, part_start(count, done))
+      covers(whole.outcomes[at], plan, percent, schedule, first, first + part_start(count, done))
     }
 
     whole.add(part)

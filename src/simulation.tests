@@ -1,5 +1,6 @@
 import ./books { Books }
 import ./plan as plans { Amount, Calendar }
+import ./random_plans { any_plan }
 import ./reruns { rerun_noise }
 import ./samples { appeals, every_month, quiet_group, quiet_plan, sending }
 
@@ -25,6 +26,13 @@ test "groups add up, each by its own rates" {
 
   end = outcomes[1].last_month()
   expect end.census.remaining() == 70 and end.opted_out == 5 and end.worn_out == 5
+}
+
+test "the groups' own results add up to the whole plan's" (seed: Int, percent: Percent) {
+  plan = any_plan(seed)
+  var total = Simulation.new(plan.calendars.size)
+  for group in 0..plan.groups.size { total.add(simulate_plan(plan, percent, Scope { group })) }
+  expect total.outcomes == simulate_plan(plan, percent).outcomes
 }
 
 test "each group keeps its size, wherever the parts of the work begin and end" {

@@ -1,0 +1,22 @@
+// What a report covers.
+import ./plan { Group, Plan }
+
+// Groups are known by their place in the plan.
+pub data Scope {
+  group: Int? = none,  // the only group that counts, or none for them all
+}
+
+pub const whole_plan = Scope {}
+
+pub fn Scope.first_group(self) -> Int { @group else 0 }
+
+pub fn Scope.groups(self, plan: Plan) -> [Group] {
+  if @group is some(at) { plan.groups[at..at + 1] } else { plan.groups }
+}
+
+pub fn Scope.supporters(self, plan: Plan) -> Int { @groups(plan).sum(group => group.supporters) }
+
+// Supporters keep the numbers that they have in the whole plan, since those decide their luck.
+pub fn Scope.first_supporter(self, plan: Plan) -> Int {
+  plan.groups[..@first_group()].sum(group => group.supporters)
+}
