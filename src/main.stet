@@ -1,4 +1,4 @@
-// goodwill [--csv] PLAN
+// goodwill [--csv] [--group NAME] PLAN
 //
 // Reads a plan and prints a report. This is the only module that uses files or streams.
 import cli
@@ -6,6 +6,7 @@ import io
 import system
 import ./plan as plans { Plan, as_assumed }
 import ./report
+import ./scope { Scope, whole_plan }
 import ./simulation { simulate_plan }
 import ./study { study_plan }
 import ./timeline
@@ -14,12 +15,15 @@ import ./timeline
 data Options {
   plan: cli.File,  // a JSON file of donor groups, rates, costs and calendars
   csv: Bool,       // print each calendar's months as CSV, in place of the report
+  group: Text?,    // show only the group with this name
 }
 
-Options is cli.Cli { plan as "PLAN" }
+Options is cli.Cli { plan as "PLAN", group as "--group NAME" }
 
-fn compare(plan: Plan) -> Text {
-  report.text(plan, simulate_plan(plan, as_assumed).outcomes, study_plan(plan))
+fn compare(plan: Plan, scope: Scope, as_csv: Bool) -> Text {
+  outcomes = simulate_plan(plan, as_assumed, scope).outcomes
+  if as_csv { return timeline.text(plan, outcomes) }
+  report.text(plan, scope, outcomes, study_plan(plan, scope))
 }
 
 fn report_error(exit_code: u8, message: Str) -> u8 {
@@ -43,11 +47,10 @@ fn main() -> u8 {
 
   source = io.read(options.plan.path()) catch e { return report_error(2, "{e}") }
   plan = plans.read(source) catch e { return report_error(1, "{options.plan.text()}: {e.message}") }
-  output = if options.csv {
-    timeline.text(plan, simulate_plan(plan, as_assumed).outcomes)
-  } else {
-    compare(plan)
+  if options.group is some(name) {
+    group = plan.find_group(name) else return report_error(2, "no group is named \"{name}\"")
+    return print_output(compare(plan, Scope { group }, options.csv))
   }
 
-  print_output(output)
+  print_output(compare(plan, whole_plan, options.csv))
 }

@@ -44,8 +44,9 @@ test "the help is printed a line at a time" with scenarios {
   help = """
     usage: goodwill [options] PLAN
     Compares appeal calendars by ten years of income and by the supporters they wear out.
-      PLAN   a JSON file of donor groups, rates, costs and calendars
-      --csv  print each calendar's months as CSV, in place of the report
+      PLAN          a JSON file of donor groups, rates, costs and calendars
+      --csv         print each calendar's months as CSV, in place of the report
+      --group NAME  show only the group with this name
       -h, --help
     """
   with_tool(() => {

@@ -174,6 +174,8 @@ pub fn plain_trial(plan: Plan, percent: Int, only: Int? = none) -> PlainTrial {
   }
 }
 
+pub fn PlainTrial.under(self, percent: Int) -> PlainTrial { plain_trial(@plan, percent, @only) }
+
 pub fn PlainTrial.nets(self) -> List<Int> { @outcomes.map(outcome => outcome.nets.sum()) }
 
 pub fn PlainTrial.leader(self) -> Int? {

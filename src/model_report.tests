@@ -108,9 +108,9 @@ fn expect_margin(line: Str, plan: Plan, trials: [PlainTrial], side: Str, step: I
   error = line.trim_prefix("If fatigue is ").cut('%').0.to_int() else panic("it has a number")
   percent = 100 + error * step
   expect trials[first_loss - 1].percent * step < percent * step <= trials[first_loss].percent * step
-  expect plain_trial(plan, percent - step).leader() == winner
+  expect trials[0].under(percent - step).leader() == winner
 
-  leader = plain_trial(plan, percent).leader()
+  leader = trials[0].under(percent).leader()
   expect leader != winner
   change = if leader is some(at) {
     "{quoted(plan, at)} wins instead"
@@ -162,6 +162,13 @@ fn expect_findings(lines: [Text], plan: Plan, trials: [PlainTrial]) {
 
 fn expect_verdict(lines: [Text], plan: Plan, assumed: PlainTrial, trials: [PlainTrial]) {
   expect lines[..2] == ["VERDICT", opening(plan, assumed)]
+  if assumed.only is some(at) {
+    if plan.groups[at].fatigue > 0.0 { return expect_findings(lines[2..], plan, trials) }
+    expect lines[2..]
+      == ["No calendar is dependable: this group's fatigue is 0, so the tests vary nothing."]
+    return
+  }
+
   untested = plan.groups.filter(group => group.fatigue == 0.0)
   if untested.size == plan.groups.size {
     expect lines[2..]
@@ -175,30 +182,31 @@ fn expect_verdict(lines: [Text], plan: Plan, assumed: PlainTrial, trials: [Plain
   expect_findings(lines[2..end], plan, trials)
 }
 
-fn expect_report(report: Str, plan: Plan) {
+fn expect_report(report: Str, plan: Plan, only: Int? = none) {
   sections = report.split_text("\n\n").map(section => rows_of(section))
   expect sections.size == 5
 
-  assumed = plain_trial(plan, 100)
+  assumed = plain_trial(plan, 100, only)
   count = assumed.outcomes[0].nets.size
-  expect sections[0] == ["Ten years of {count} invented supporters (seed {plan.seed})"]
+  in_group = if only is some(at) { " in \"Group {at}\"" } else { "" }
+  expect sections[0] == ["Ten years of {count} invented supporters{in_group} (seed {plan.seed})"]
   expect sections[1] == income_rows(plan, assumed)
   expect sections[2][..sections[2].size - 2] == supporter_rows(plan, assumed)  // A legend follows.
 
   var percents = plan.fatigue_tests.map(percent => Int(percent)) + [100]
   percents.sort()
   percents.dedup()
-  trials = percents.map(percent => plain_trial(plan, percent))
+  trials = percents.map(percent => assumed.under(percent))
   expect sections[3] == fatigue_rows(plan, trials)
   expect_verdict(sections[4], plan, assumed, trials)
 }
 
-fn csv_lines(plan: Plan) -> List<Text> {
+fn csv_lines(plan: Plan, only: Int? = none) -> List<Text> {
   var lines: List<Text> = [
     "calendar,year,month,raised,spent,net,contacts,held_back,"
       + "one_time,monthly,payment_failed,lapsed,opted_out,worn_out",
   ]
-  for at, outcome in plain_trial(plan, 100).outcomes {
+  for at, outcome in plain_trial(plan, 100, only).outcomes {
     for year in 1..=10 {
       for month in 1..=12 {
         totals = outcome.months[12 * year + month - 13]
@@ -216,6 +224,9 @@ fn csv_lines(plan: Plan) -> List<Text> {
   lines
 }
 
+// The writer may quote any cell, and quotes a row that has a negative amount.
+fn unquoted_lines(csv: Str) -> List<Text> { csv.lines().map(line => line.replace("\"", "")) }
+
 test "every figure and verdict in the report is the plain model's" (seed: Int) with scenarios {
   plan = any_plan(seed)
   scenarios.run(main.main, autostart: false, () => expect_report(printed(plan, "plan.json"), plan))
@@ -224,9 +235,17 @@ test "every figure and verdict in the report is the plain model's" (seed: Int) w
 test "every cell of the CSV is the plain model's" (seed: Int) with scenarios {
   plan = any_plan(seed)
   scenarios.run(main.main, autostart: false, () => {
-    // The writer may quote any cell, and quotes a row that has a negative amount.
-    lines = printed(plan, "--csv plan.json").lines().map(line => line.replace("\"", ""))
-    expect lines == csv_lines(plan)
+    expect unquoted_lines(printed(plan, "--csv plan.json")) == csv_lines(plan)
+  })
+}
+
+test "one group's report and CSV are the plain model's" (seed: Int, pick: u8) with scenarios {
+  plan = any_plan(seed)
+  group = Int(pick) % plan.groups.size
+  arguments = "--group 'GROUP {group}' plan.json"
+  scenarios.run(main.main, autostart: false, () => {
+    expect_report(printed(plan, arguments), plan, group)
+    expect unquoted_lines(printed(plan, "--csv {arguments}")) == csv_lines(plan, group)
   })
 }
 

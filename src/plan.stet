@@ -80,8 +80,11 @@ pub Plan is Json
 
 pub fn Plan.supporters(self) -> Int { @groups.sum(group => group.supporters) }
 
-// The fatigue tests are multiples of each group's own, so without any they vary nothing.
-pub fn Plan.has_fatigue(self) -> Bool { @groups.any(group => group.fatigue > 0.0) }
+// Names are compared as they are for repeats, so at most one matches.
+pub fn Plan.find_group(self, name: Str) -> Int? {
+  key = unicode.name_key(name)
+  @groups.find_where(group => unicode.name_key(group.name) == key)
+}
 
 pub data InvalidPlan { message: Text }
 

@@ -2,18 +2,20 @@
 import unicode { Align }
 import ./outcome { Outcome, year_count }
 import ./plan { Money, Percent, Plan, as_assumed }
+import ./scope { Scope }
 import ./scores { Scores }
 import ./study { Side, Study, constant_leader }
 
 // `outcomes` has one for each calendar, under the plan's own fatigue rates.
-pub fn text(plan: Plan, outcomes: [Outcome], study: Study) -> Text {
-  supporters = plan.supporters().with_commas()
+pub fn text(plan: Plan, scope: Scope, outcomes: [Outcome], study: Study) -> Text {
+  supporters = scope.supporters(plan).with_commas()
+  in_group = if scope.group is some(at) { " in \"{plan.groups[at].name}\"" } else { "" }
   sections = [
-    "Ten years of {supporters} invented supporters (seed {plan.seed})\n",
+    "Ten years of {supporters} invented supporters{in_group} (seed {plan.seed})\n",
     income_table(plan, outcomes),
     supporter_table(plan, outcomes),
     fatigue_table(plan, study),
-    "{verdict(plan, study).join("\n")}\n",
+    "{verdict(plan, scope, study).join("\n")}\n",
   ]
   sections.join("\n")
 }
@@ -105,16 +107,20 @@ fn quoted_name(plan: Plan, calendar: Int) -> Text { "\"{plan.calendars[calendar]
 
 const rough_warning = "Take these as rough: with another seed, or at an untried percentage, the winner may change sooner."
 
-fn verdict(plan: Plan, study: Study) -> List<Text> {
+fn verdict(plan: Plan, scope: Scope, study: Study) -> List<Text> {
   // Nobody is left thinking that a group's fatigue was tested when it wasn't.
-  spec nobody_tires = every group in plan.groups { group.fatigue == 0.0 }
+  spec nobody_tires = every group in scope.groups(plan) { group.fatigue == 0.0 }
   claim if nobody_tires {
     result.size == 3
       and result[2]
-        == "No calendar is dependable: every group's fatigue is 0, so the tests vary nothing."
+        == if scope.group is none {
+          "No calendar is dependable: every group's fatigue is 0, so the tests vary nothing."
+        } else {
+          "No calendar is dependable: this group's fatigue is 0, so the tests vary nothing."
+        }
   }
 
-  claim every group in plan.groups {
+  claim every group in scope.groups(plan) {
     if group.fatigue == 0.0 and not nobody_tires {
       result.has("The tests don't vary \"{group.name}\", whose fatigue is 0.")
     }
@@ -143,8 +149,9 @@ fn verdict(plan: Plan, study: Study) -> List<Text> {
     lines.push("With fatigue as assumed, the top calendars tie.")
   }
 
-  if not plan.has_fatigue() {
-    lines.push("No calendar is dependable: every group's fatigue is 0, so the tests vary nothing.")
+  if not scope.has_fatigue(plan) {
+    whose = if scope.group is none { "every group's" } else { "this group's" }
+    lines.push("No calendar is dependable: {whose} fatigue is 0, so the tests vary nothing.")
     return lines
   }
 
@@ -169,7 +176,7 @@ fn verdict(plan: Plan, study: Study) -> List<Text> {
     if line.starts_with("If fatigue is") { at < 4 and lines.size > 4 and lines[4] == rough_warning }
   }
 
-  untested = plan.groups.filter(group => group.fatigue == 0.0)
+  untested = scope.groups(plan).filter(group => group.fatigue == 0.0)
   notes = untested.map(group => "The tests don't vary \"{group.name}\", whose fatigue is 0.")
   lines + notes
 }

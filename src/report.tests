@@ -1,11 +1,12 @@
 import ./plan { Group }
 import ./samples { appeals, quiet_group, quiet_plan }
+import ./scope { whole_plan }
 
 // The verdict on calendars A and B, where `run` gives their scores.
 fn verdict_on(percents: [Percent], run: pure fn(Percent) -> Scores) -> List<Text> {
   group = Group { ..quiet_group(), fatigue: 0.1 }
   plan = Plan { ..quiet_plan(group), calendars: [appeals("A", []), appeals("B", [])] }
-  verdict(plan, Study.new(percents, plan.has_fatigue(), run))
+  verdict(plan, whole_plan, Study.new(percents, whole_plan.has_fatigue(plan), run))
 }
 
 test "a dependable winner" {

@@ -11,6 +11,13 @@ pub const whole_plan = Scope {}
 pub fn Scope.first_group(self) -> Int { @group else 0 }
 
 pub fn Scope.groups(self, plan: Plan) -> [Group] {
+  // Other claims call this, so they wouldn't notice a slip in it.
+  claim if @group is some(at) {
+    result.size == 1 and identical(result[0], plan.groups[at])
+  } else {
+    identical(result, plan.groups[..])
+  }
+
   if @group is some(at) { plan.groups[at..at + 1] } else { plan.groups }
 }
 
@@ -19,4 +26,9 @@ pub fn Scope.supporters(self, plan: Plan) -> Int { @groups(plan).sum(group => gr
 // Supporters keep the numbers that they have in the whole plan, since those decide their luck.
 pub fn Scope.first_supporter(self, plan: Plan) -> Int {
   plan.groups[..@first_group()].sum(group => group.supporters)
+}
+
+// The fatigue tests are multiples of each group's own, so without any they vary nothing.
+pub fn Scope.has_fatigue(self, plan: Plan) -> Bool {
+  @groups(plan).any(group => group.fatigue > 0.0)
 }

@@ -1,6 +1,7 @@
 // Varies the fatigue assumption, to see whether the winner depends on it.
 import ./plan { Percent, Plan, as_assumed }
 import ./reruns { rerun_noise }
+import ./scope { Scope, whole_plan }
 import ./scores { Scores, beats_all }
 import ./simulation { simulate_plan }
 
@@ -85,14 +86,14 @@ spec fn is_tipping_point(point: TippingPoint, side: Side, trials: [Trial], winne
     }
 }
 
-pub fn study_plan(plan: Plan) -> Study {
+pub fn study_plan(plan: Plan, scope: Scope = whole_plan) -> Study {
   // Each of the plan's tests is tried, by simulating the plan under that very fatigue.
   claim every percent in plan.fatigue_tests { result.trials.any(trial => trial.percent == percent) }
-  claim every trial in result.trials { trial.scores == scores_under(plan, trial.percent) }
+  claim every trial in result.trials { trial.scores == scores_under(plan, trial.percent, scope) }
   claim every side: Side {
     if result.tipping_point(side) is some(point) {
-      point.held.scores == scores_under(plan, point.held.percent)
-        and point.lost.scores == scores_under(plan, point.lost.percent)
+      point.held.scores == scores_under(plan, point.held.percent, scope)
+        and point.lost.scores == scores_under(plan, point.lost.percent, scope)
     }
   }
 
@@ -103,28 +104,29 @@ pub fn study_plan(plan: Plan) -> Study {
 
   // No other calendar nets as much as a dependable one, under any of the plan's assumptions.
   claim if result.dependable is some(calendar) {
-    beats_all(scores_under(plan, as_assumed).nets, calendar)
+    beats_all(scores_under(plan, as_assumed, scope).nets, calendar)
       and every percent in plan.fatigue_tests {
-        beats_all(scores_under(plan, percent).nets, calendar)
+        beats_all(scores_under(plan, percent, scope).nets, calendar)
       }
   }
 
   // Multiples of 0 are all the same, so they can't show that a calendar is dependable.
   claim if result.dependable is not none {
-    any group in plan.groups { group.fatigue > 0.0 }
+    any group in scope.groups(plan) { group.fatigue > 0.0 }
   }
 
   // One group's fatigue is enough, though.
-  claim result.has_fatigue == any group in plan.groups { group.fatigue > 0.0 }
+  claim result.has_fatigue == any group in scope.groups(plan) { group.fatigue > 0.0 }
 
-  Study.new(plan.fatigue_tests, plan.has_fatigue(), percent => scores_under(plan, percent))
+  has_fatigue = scope.has_fatigue(plan)
+  Study.new(plan.fatigue_tests, has_fatigue, percent => scores_under(plan, percent, scope))
 }
 
-fn scores_under(plan: Plan, percent: Percent) -> Scores {
+fn scores_under(plan: Plan, percent: Percent, scope: Scope) -> Scores {
   // The claims above call this too, so they wouldn't notice a slip in it.
-  claim result == simulate_plan(plan, percent).scores(rerun_noise(plan, percent))
+  claim result == simulate_plan(plan, percent, scope).scores(rerun_noise(plan, percent, scope))
 
-  simulate_plan(plan, percent).scores(rerun_noise(plan, percent))
+  simulate_plan(plan, percent, scope).scores(rerun_noise(plan, percent, scope))
 }
 
 // Tries the assumed fatigue and each of `percents`. `run` scores the calendars under one of them.
