@@ -3,7 +3,7 @@
 import ./luck { Luck }
 import ./noise { Noise }
 import ./plan { Calendar, GivingState, Group, Money, Percent, Plan }
-import ./random_plans { any_plan }
+import ./random_plans { any_mix, any_plan }
 import ./reruns { rerun_noise }
 import ./scope { Scope }
 import ./simulation { simulate_plan }
@@ -136,13 +136,20 @@ pub data PlainMonth {
 // `nets` has the cents that each supporter brought in.
 pub data PlainOutcome { months: List<PlainMonth>, nets: List<Int> }
 
-fn plain_outcome(plan: Plan, calendar: Calendar, percent: Int, only: Int?) -> PlainOutcome {
+// For each calendar that's compared, what it sends to each group. A mix comes last.
+fn sendings(plan: Plan, mix: List<Int>?) -> List<List<Calendar>> {
+  var all_sent = plan.calendars.map(calendar => List.filled(plan.groups.size, calendar))
+  if mix is some(chosen) { all_sent.push(chosen.map(at => plan.calendars[at])) }
+  all_sent
+}
+
+fn plain_outcome(plan: Plan, sent_to: [Calendar], percent: Int, only: Int?) -> PlainOutcome {
   var months = List.filled(120, PlainMonth {}), nets = List<Int>(), id = -1
   for at, group in plan.groups {
     for _ in 0..group.supporters {
       id += 1
       if only is not none and only != at { continue }
-      diary = diary_of(plan, group, calendar, id, percent)
+      diary = diary_of(plan, group, sent_to[at], id, percent)
       nets.push(diary.net())
       for gift in diary.gifts { months[gift.month].raised += gift.cents }
       for month in diary.held_back { months[month].held_back += 1 }
@@ -163,18 +170,32 @@ fn plain_outcome(plan: Plan, calendar: Calendar, percent: Int, only: Int?) -> Pl
 }
 
 // Every calendar, under one fatigue assumption. `only` is the one group that counts, if any.
-pub data PlainTrial { plan: Plan, percent: Int, only: Int?, outcomes: List<PlainOutcome> }
+pub data PlainTrial {
+  plan: Plan,
+  percent: Int,
+  only: Int?,
+  mix: List<Int>?,
+  outcomes: List<PlainOutcome>,
+}
 
-pub fn plain_trial(plan: Plan, percent: Int, only: Int? = none) -> PlainTrial {
+pub fn plain_trial(
+  plan: Plan,
+  percent: Int,
+  only: Int? = none,
+  mix: List<Int>? = none,
+) -> PlainTrial {
   PlainTrial {
     plan,
     percent,
     only,
-    outcomes: plan.calendars.map(calendar => plain_outcome(plan, calendar, percent, only)),
+    mix,
+    outcomes: sendings(plan, mix).map(sent_to => plain_outcome(plan, sent_to, percent, only)),
   }
 }
 
-pub fn PlainTrial.under(self, percent: Int) -> PlainTrial { plain_trial(@plan, percent, @only) }
+pub fn PlainTrial.under(self, percent: Int) -> PlainTrial {
+  plain_trial(@plan, percent, @only, @mix)
+}
 
 pub fn PlainTrial.nets(self) -> List<Int> { @outcomes.map(outcome => outcome.nets.sum()) }
 
@@ -203,14 +224,14 @@ const plain_reruns = 8
 
 // For each calendar, the cents that each new person brought in.
 fn PlainTrial.rerun_nets(self) -> List<List<Int>> {
-  @plan.calendars.map(calendar => {
+  sendings(@plan, @mix).map(sent_to => {
     var nets = List<Int>(), id = @plan.groups.sum(group => group.supporters) - 1
     for _ in 0..plain_reruns {
       for at, group in @plan.groups {
         for _ in 0..group.supporters {
           id += 1
           if @only is not none and @only != at { continue }
-          nets.push(diary_of(@plan, group, calendar, id, @percent).net())
+          nets.push(diary_of(@plan, group, sent_to[at], id, @percent).net())
         }
       }
     }
@@ -242,7 +263,7 @@ fn expect_limit_of_luck(noise: Noise, a: Int, b: Int, variance: F64) {
 }
 
 fn expect_same_as_plain(plan: Plan, percent: Percent, scope: Scope = Scope {}) {
-  plain = plain_trial(plan, percent, scope.group)
+  plain = plain_trial(plan, percent, scope.group, scope.mix)
   simulation = simulate_plan(plan, percent, scope)
   expect simulation.outcomes.size == plain.outcomes.size
   for at, outcome in simulation.outcomes {
@@ -284,6 +305,11 @@ test "every month matches the plain version, to the cent" (seed: Int, percent: P
 test "so does each group's, with the luck it has in the whole plan" (seed: Int, percent: Percent) {
   plan = any_plan(seed)
   for group in 0..plan.groups.size { expect_same_as_plain(plan, percent, Scope { group }) }
+}
+
+test "so does any mix's, and the luck in its leads" (seed: Int, percent: Percent) {
+  plan = any_plan(seed)
+  expect_same_as_plain(plan, percent, Scope { mix: any_mix(plan) })
 }
 
 test "the plain version agrees at every default fatigue test, on leads of each kind" {

@@ -91,3 +91,9 @@ pub fn any_plan(seed: Int) -> Plan {
 
   plan
 }
+
+// A calendar for each group, however poor.
+pub fn any_mix(plan: Plan) -> List<Int> {
+  var rng = random.stream(plan.seed, 1)
+  plan.groups.map(_ => rng.below(plan.calendars.size))
+}

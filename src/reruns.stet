@@ -4,9 +4,9 @@
 // small group, whose own results then show no sign of it. So each such group is run again with new
 // people and new luck. They count only toward this estimate, and never toward a result.
 import parallel
+import ./lineup { Lineup }
 import ./noise { Noise }
 import ./plan { Headcount, Percent, Plan }
-import ./schedule { Schedule }
 import ./scope { Scope, whole_plan }
 import ./simulation { Simulation }
 import ./supporter { Supporter }
@@ -23,30 +23,24 @@ table rerun_count(supporters: Headcount) -> Int {
 
 // The noise that the small groups make, averaged over their reruns.
 pub fn rerun_noise(plan: Plan, percent: Percent, scope: Scope = whole_plan) -> Noise {
-  schedules = plan.calendars.map(calendar => Schedule.new(calendar))
-  parts =
-    parallel.filled_by(most_reruns, rerun => run_again(plan, percent, scope, schedules, rerun))
-  var whole = Noise.new(schedules.size)
+  lineup = Lineup.new(plan, scope.mix)
+  parts = parallel.filled_by(most_reruns, rerun => run_again(plan, percent, scope, lineup, rerun))
+  var whole = Noise.new(lineup.size())
   for part in parts { whole.add(part) }
   whole
 }
 
-fn run_again(
-  plan: Plan,
-  percent: Percent,
-  scope: Scope,
-  schedules: [Schedule],
-  rerun: Int,
-) -> Noise {
-  var simulation = Simulation.new(schedules.size)
+fn run_again(plan: Plan, percent: Percent, scope: Scope, lineup: Lineup, rerun: Int) -> Noise {
+  var simulation = Simulation.new(lineup.size())
 
   // Each rerun's people are numbered on from the last's, so that nobody's luck is used twice.
   var first = (rerun + 1) * plan.supporters() + scope.first_supporter(plan)
-  for group in scope.groups(plan) {
+  for at, group in scope.groups(plan) {
     count = rerun_count(group.supporters)
     if rerun < count {
       for id in first..first + group.supporters {
-        simulation.follow(Supporter.new(plan, group, id, percent), schedules, 1.0 / F64(count))
+        supporter = Supporter.new(plan, group, id, percent)
+        simulation.follow(supporter, scope.first_group() + at, lineup, 1.0 / F64(count))
       }
     }
 

@@ -1,9 +1,10 @@
 // What a report covers.
 import ./plan { Group, Plan }
 
-// Groups are known by their place in the plan.
+// Groups and calendars are known by their place in the plan.
 pub data Scope {
-  group: Int? = none,  // the only group that counts, or none for them all
+  group: Int? = none,      // the only group that counts, or none for them all
+  mix: List<Int>? = none,  // each group's calendar in a mix, which is compared after the plan's own
 }
 
 pub const whole_plan = Scope {}

@@ -2,10 +2,10 @@
 import parallel
 import ./contact_log { month_count }
 import ./life { Figure, share }
+import ./lineup { Lineup }
 import ./noise { Noise }
 import ./outcome { Outcome, net_cents }
 import ./plan { Group, Money, Percent, Plan }
-import ./schedule { Schedule }
 import ./scope { Scope, whole_plan }
 import ./scores { Scores }
 import ./supporter { Supporter }
@@ -14,7 +14,7 @@ import ./supporter { Supporter }
 const part_count = 32
 
 pub data Simulation {
-  outcomes: List<Outcome>,  // one for each of the plan's calendars
+  outcomes: List<Outcome>,  // one for each of the plan's calendars, and then one for any mix
   noise: Noise,
 }
 
@@ -22,26 +22,26 @@ pub fn simulate_plan(plan: Plan, percent: Percent, scope: Scope = whole_plan) ->
   // Every calendar's results count each of the scope's supporters once, and nobody else.
   spec first_id = headcount(plan.groups[..scope.group else 0])
   spec end_id = headcount(if scope.group is some(at) { plan.groups[..at + 1] } else { plan.groups })
-  claim result.outcomes.size == plan.calendars.size
-  claim every at, calendar in plan.calendars {
-    covers(result.outcomes[at], plan, percent, Schedule.new(calendar), first_id, end_id)
+  claim result.outcomes.size == plan.calendars.size + if scope.mix is none { 0 } else { 1 }
+  claim every at, outcome in result.outcomes {
+    covers(outcome, plan, percent, Lineup.new(plan, scope.mix), at, first_id, end_id)
   }
 
-  schedules = plan.calendars.map(calendar => Schedule.new(calendar))
+  lineup = Lineup.new(plan, scope.mix)
   first = scope.first_supporter(plan)
   count = scope.supporters(plan)
 
   // A proof can't follow `parallel.fold`, so the parts are joined in a plain loop.
   parts = parallel.filled_by(part_count, part => {
     end = first + part_start(count, part + 1)
-    simulate_part(plan, percent, schedules, first + part_start(count, part), end)
+    simulate_part(plan, percent, lineup, first + part_start(count, part), end)
   })
 
-  var whole = Simulation.new(schedules.size)
+  var whole = Simulation.new(lineup.size())
   for done, part in parts {
-    invariant whole.outcomes.size == schedules.size
-    invariant every at, schedule in schedules {
-      covers(whole.outcomes[at], plan, percent, schedule, first, first + part_start(count, done))
+    invariant whole.outcomes.size == lineup.size()
+    invariant every at, outcome in whole.outcomes {
+      covers(outcome, plan, percent, lineup, at, first, first + part_start(count, done))
     }
 
     whole.add(part)
@@ -53,27 +53,22 @@ pub fn simulate_plan(plan: Plan, percent: Percent, scope: Scope = whole_plan) ->
 fn part_start(count: Int, part: Int) -> Int { count * part / part_count }
 
 // Simulates the supporters numbered from `first` up to `end`.
-fn simulate_part(
-  plan: Plan,
-  percent: Percent,
-  schedules: [Schedule],
-  first: Int,
-  end: Int,
-) -> Simulation {
+fn simulate_part(plan: Plan, percent: Percent, lineup: Lineup, first: Int, end: Int) -> Simulation {
   require 0 <= first <= end
-  claim result.outcomes.size == schedules.size
-  claim every at, schedule in schedules {
-    covers(result.outcomes[at], plan, percent, schedule, first, end)
+  claim result.outcomes.size == lineup.size()
+  claim every at, outcome in result.outcomes {
+    covers(outcome, plan, percent, lineup, at, first, end)
   }
 
-  var part = Simulation.new(schedules.size)
+  var part = Simulation.new(lineup.size())
   for id in first..end {
-    invariant part.outcomes.size == schedules.size
-    invariant every at, schedule in schedules {
-      covers(part.outcomes[at], plan, percent, schedule, first, id)
+    invariant part.outcomes.size == lineup.size()
+    invariant every at, outcome in part.outcomes {
+      covers(outcome, plan, percent, lineup, at, first, id)
     }
 
-    part.follow(Supporter.new(plan, group_of(plan, id), id, percent), schedules)
+    group = group_of(plan, id)
+    part.follow(Supporter.new(plan, plan.groups[group], id, percent), group, lineup)
   }
 
   part
@@ -90,17 +85,21 @@ pub fn Simulation.new(calendar_count: Size) -> Simulation {
 pub fn Simulation.follow(
   edit self,
   supporter: Supporter,
-  schedules: [Schedule],
+  group: Int,
+  lineup: Lineup,
   weight: F64 = 1.0,
 ) {
-  require schedules.size == @outcomes.size
+  require lineup.size() == @outcomes.size
   claim @outcomes.size == old @outcomes.size
-  claim every at, schedule in schedules {
-    @outcomes[at].has_gained((old self).outcomes[at], supporter, schedule)
+  claim every at, outcome in @outcomes {
+    outcome.has_gained((old self).outcomes[at], supporter, lineup.schedule(at, group))
   }
 
   var nets = List<Money>()
-  for at, schedule in schedules { nets.push(@outcomes[at].follow(supporter, schedule)) }
+  for at in 0..lineup.size() {
+    nets.push(@outcomes[at].follow(supporter, lineup.schedule(at, group)))
+  }
+
   @noise.record(nets, weight)
 }
 
@@ -128,16 +127,16 @@ pub fn Simulation.scores(self, reruns: Noise) -> Scores {
 }
 
 // Supporters are numbered from 0, one group after another.
-fn group_of(plan: Plan, id: Int) -> read Group {
+fn group_of(plan: Plan, id: Int) -> Int {
   // Each group has as many of the numbers as it has supporters.
   claim every at, group in plan.groups {
-    if 0 <= id - headcount(plan.groups[..at]) < group.supporters { identical(result, group) }
+    if 0 <= id - headcount(plan.groups[..at]) < group.supporters { result == at }
   }
 
   var end = 0
-  for group in plan.groups {
+  for at, group in plan.groups {
     end += group.supporters
-    if id < end { return group }
+    if id < end { return at }
   }
 
   panic("every id is in a group")
@@ -150,7 +149,8 @@ spec fn covers(
   outcome: Outcome,
   plan: Plan,
   percent: Percent,
-  schedule: Schedule,
+  lineup: Lineup,
+  calendar: Int,
   first: Int,
   end: Int,
 ) -> Bool {
@@ -158,7 +158,7 @@ spec fn covers(
     every figure: Figure {
       outcome.months[month].figure(figure) == range_list(first, end).sum(id => {
         if 0 <= id <= Int.max_value() and person(plan, id, percent) is some(start) {
-          share(start, schedule, month, figure)
+          share(start, lineup.schedule(calendar, group_of(plan, id)), month, figure)
         } else {
           0
         }
@@ -169,5 +169,5 @@ spec fn covers(
 
 // Only claims call this. The result is optional because a proof takes it as none after a panic.
 fn person(plan: Plan, id: Int, percent: Percent) -> Supporter? {
-  Supporter.new(plan, group_of(plan, id), id, percent)
+  Supporter.new(plan, plan.groups[group_of(plan, id)], id, percent)
 }

@@ -1,6 +1,6 @@
 import ./books { Books }
 import ./plan as plans { Amount, Calendar }
-import ./random_plans { any_plan }
+import ./random_plans { any_mix, any_plan }
 import ./reruns { rerun_noise }
 import ./samples { appeals, every_month, quiet_group, quiet_plan, sending }
 
@@ -33,6 +33,20 @@ test "the groups' own results add up to the whole plan's" (seed: Int, percent: P
   var total = Simulation.new(plan.calendars.size)
   for group in 0..plan.groups.size { total.add(simulate_plan(plan, percent, Scope { group })) }
   expect total.outcomes == simulate_plan(plan, percent).outcomes
+}
+
+test "a mix gives each group the results of its chosen calendar" (seed: Int, percent: Percent) {
+  plan = any_plan(seed)
+  mix = any_mix(plan)
+  var total = Outcome.new()
+  for group, calendar in mix {
+    own = simulate_plan(plan, percent, Scope { group }).outcomes
+    expect simulate_plan(plan, percent, Scope { group, mix }).outcomes == own + [own[calendar]]
+    total.add(own[calendar])
+  }
+
+  expect simulate_plan(plan, percent, Scope { mix }).outcomes
+    == simulate_plan(plan, percent).outcomes + [total]
 }
 
 test "each group keeps its size, wherever the parts of the work begin and end" {
