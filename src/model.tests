@@ -242,10 +242,8 @@ fn PlainTrial.rerun_nets(self) -> List<List<Int>> {
 
 // A gap is within two standard deviations if its square is within four variances. That needs no
 // floats, so this is exact.
-pub fn PlainTrial.is_close(self) -> Bool {
-  leader = @leader() else return false
+fn PlainTrial.is_close_to_any(self, leader: Int, rivals: [Int]) -> Bool {
   nets = @nets()
-  rivals = List.filled_by(nets.size, at => at).filter(at => at != leader)
   squared_gaps = nets.map(net => i128(nets[leader] - net) * i128(nets[leader] - net))
   if rivals.any(rival => squared_gaps[rival] <= 4 * @variance(leader, rival)) { return true }
 
@@ -253,6 +251,29 @@ pub fn PlainTrial.is_close(self) -> Bool {
   rivals.any(rival => {
     plain_reruns * squared_gaps[rival] <= 4 * sum_of_squares(reruns[leader], reruns[rival])
   })
+}
+
+pub fn PlainTrial.is_close(self) -> Bool {
+  leader = @leader() else return false
+  @is_close_to_any(leader, List.filled_by(@outcomes.size, at => at).filter(at => at != leader))
+}
+
+// The calendars from the highest net income down. The sort keeps ties in the plan's order.
+fn PlainTrial.ranking(self) -> List<Int> {
+  nets = @nets()
+  List.filled_by(nets.size, at => at).sorted_by(at => -nets[at])
+}
+
+// The calendar that every group starts on, and the one that each is sent.
+pub fn plain_mix(plan: Plan) -> (Int, List<Int>) {
+  start = plain_trial(plan, 100).ranking()[0]
+  chosen = List.filled_by(plan.groups.size, group => {
+    own = plain_trial(plan, 100, group)
+    better = own.ranking().filter(at => own.nets()[at] > own.nets()[start])
+    better.first_where(at => not own.is_close_to_any(at, [start])) else start
+  })
+
+  (start, chosen)
 }
 
 // Floats may round the limit by a cent.

@@ -92,6 +92,21 @@ pub fn any_plan(seed: Int) -> Plan {
   plan
 }
 
+// Few of those plans have a group that switches calendars. This adds keen donors and poor
+// prospects, who want opposite things, and makes sure that one calendar asks.
+pub fn any_divided_plan(seed: Int) -> Plan {
+  var plan = any_plan(seed), rng = random.stream(seed, 2)
+  for response in [0.5, 0.001] {
+    group = any_group(edit rng, plan.groups.size)
+    supporters = rng.between(5, 25)
+    plan.groups.push(Group { ..group, supporters, response, lapsed_response: response })
+  }
+
+  plan.calendars[0].mailings.push(Mailing { send: :appeal, months: [3, 6, 9, 12] })
+  rng.shuffle(edit plan.calendars)
+  plan
+}
+
 // A calendar for each group, however poor.
 pub fn any_mix(plan: Plan) -> List<Int> {
   var rng = random.stream(plan.seed, 1)
