@@ -47,6 +47,7 @@ test "the help is printed a line at a time" with scenarios {
       PLAN          a JSON file of donor groups, rates, costs and calendars
       --csv         print each calendar's months as CSV, in place of the report
       --group NAME  show only the group with this name
+      --mix         choose a calendar for each group, and compare that mix too
       -h, --help
     """
   with_tool(() => {

@@ -86,6 +86,11 @@ pub fn Plan.find_group(self, name: Str) -> Int? {
   @groups.find_where(group => unicode.name_key(group.name) == key)
 }
 
+pub fn Plan.find_calendar(self, name: Str) -> Int? {
+  key = unicode.name_key(name)
+  @calendars.find_where(calendar => unicode.name_key(calendar.name) == key)
+}
+
 pub data InvalidPlan { message: Text }
 
 pub fn read(source: [u8]) -> Plan {

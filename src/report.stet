@@ -1,8 +1,9 @@
 // The report that people read.
 import unicode { Align }
+import ./mix { Mix }
 import ./outcome { Outcome, year_count }
 import ./plan { Money, Percent, Plan, as_assumed }
-import ./scope { Scope }
+import ./scope { Scope, whole_plan }
 import ./scores { Scores }
 import ./study { Side, Study, constant_leader }
 
@@ -10,14 +11,35 @@ import ./study { Side, Study, constant_leader }
 pub fn text(plan: Plan, scope: Scope, outcomes: [Outcome], study: Study) -> Text {
   supporters = scope.supporters(plan).with_commas()
   in_group = if scope.group is some(at) { " in \"{plan.groups[at].name}\"" } else { "" }
+  names = scope.calendar_names(plan)
   sections = [
     "Ten years of {supporters} invented supporters{in_group} (seed {plan.seed})\n",
-    income_table(plan, outcomes),
-    supporter_table(plan, outcomes),
-    fatigue_table(plan, study),
+    income_table(names, outcomes),
+    supporter_table(names, outcomes),
+    fatigue_table(names, study),
     "{verdict(plan, scope, study).join("\n")}\n",
   ]
   sections.join("\n")
+}
+
+// What each group nets under each calendar, and which one it's sent.
+pub fn group_table(plan: Plan, mix: Mix) -> Text {
+  names = whole_plan.calendar_names(plan)
+  var heading: List<Text> = ["NET INCOME BY GROUP"]
+  heading.extend(names)
+  var rows: List<List<Text>> = [heading + ["Send"]]
+  for at, group in mix.groups {
+    var row: List<Text> = [plan.groups[at].name]
+    for net in group.nets { row.push(money(net)) }
+    row.push(names[mix.chosen[at]])
+    rows.push(row)
+  }
+
+  var text = lay_out(rows)
+  start = quoted_name(names, mix.start)
+  text.add("Each group keeps {start} unless another calendar beats it there by more than luck.\n")
+  if mix.to_test() is none { text.add("No group switches, so there is no mix to test.\n") }
+  text
 }
 
 fn money(amount: Money) -> Text { amount.text().with_commas() }
@@ -28,14 +50,14 @@ fn lay_out(rows: [List<Text>]) -> Text {
   unicode.format_table(rows, alignments)
 }
 
-fn income_table(plan: Plan, outcomes: [Outcome]) -> Text {
+fn income_table(names: [Text], outcomes: [Outcome]) -> Text {
   var rows: List<List<Text>> = [
     ["INCOME", "Raised", "Mailing cost", "Net income", "Net in year 1", "Net in year 10"],
   ]
   for at, outcome in outcomes {
     books = outcome.books()
     rows.push([
-      plan.calendars[at].name,
+      names[at],
       money(books.raised),
       money(books.spent),
       money(outcome.net()),
@@ -47,7 +69,7 @@ fn income_table(plan: Plan, outcomes: [Outcome]) -> Text {
   lay_out(rows)
 }
 
-fn supporter_table(plan: Plan, outcomes: [Outcome]) -> Text {
+fn supporter_table(names: [Text], outcomes: [Outcome]) -> Text {
   var rows: List<List<Text>> = [
     [
       "SUPPORTERS", "Remaining", "Monthly", "Lapsed", "Opted out", "Worn out", "Contacts",
@@ -66,7 +88,7 @@ fn supporter_table(plan: Plan, outcomes: [Outcome]) -> Text {
       books.contacts,
       books.held_back,
     ]
-    var row: List<Text> = [plan.calendars[at].name]
+    var row: List<Text> = [names[at]]
     for count in counts { row.push(count.with_commas()) }
     rows.push(row)
   }
@@ -78,15 +100,15 @@ fn supporter_table(plan: Plan, outcomes: [Outcome]) -> Text {
   "{lay_out(rows)}{legend}\n"
 }
 
-fn fatigue_table(plan: Plan, study: Study) -> Text {
+fn fatigue_table(names: [Text], study: Study) -> Text {
   var heading: List<Text> = ["NET INCOME BY FATIGUE"]
-  for calendar in plan.calendars { heading.push(calendar.name) }
+  heading.extend(names)
   var rows: List<List<Text>> = [heading + ["Leader"]]
   for trial in study.trials {
     label = if trial.percent == as_assumed { "As assumed" } else { "{trial.percent}% of assumed" }
     var row: List<Text> = [label]
     for net in trial.scores.nets { row.push(money(net)) }
-    row.push(leader_label(plan, trial.scores))
+    row.push(leader_label(names, trial.scores))
     rows.push(row)
   }
 
@@ -98,12 +120,12 @@ fn fatigue_table(plan: Plan, study: Study) -> Text {
   text
 }
 
-fn leader_label(plan: Plan, scores: Scores) -> Text {
-  name = plan.calendars[scores.leader() else return "(tie)"].name
+fn leader_label(names: [Text], scores: Scores) -> Text {
+  name = names[scores.leader() else return "(tie)"]
   if scores.is_close { "{name} (close)" } else { name }
 }
 
-fn quoted_name(plan: Plan, calendar: Int) -> Text { "\"{plan.calendars[calendar].name}\"" }
+fn quoted_name(names: [Text], calendar: Int) -> Text { "\"{names[calendar]}\"" }
 
 const rough_warning = "Take these as rough: with another seed, or at an untried percentage, the winner may change sooner."
 
@@ -129,7 +151,7 @@ fn verdict(plan: Plan, scope: Scope, study: Study) -> List<Text> {
   // Each side's tipping point is given, and none without a warning after it.
   claim every side: Side {
     if study.tipping_point(side) is not none and not nobody_tires {
-      result.has(margin_for_error(plan, study, side))
+      result.has(margin_for_error(scope.calendar_names(plan), study, side))
     }
   }
 
@@ -137,6 +159,7 @@ fn verdict(plan: Plan, scope: Scope, study: Study) -> List<Text> {
     if line.starts_with("If fatigue is") { result[at + 1..].has(rough_warning) }
   }
 
+  names = scope.calendar_names(plan)
   lowest = study.trials[0].percent
   highest = study.trials[study.trials.size - 1].percent
   scores = study.assumed().scores
@@ -144,7 +167,7 @@ fn verdict(plan: Plan, scope: Scope, study: Study) -> List<Text> {
   if scores.leader() is some(winner) {
     lead = money(scores.lead())
     caution = if scores.is_close { ", which could be luck" } else { "" }
-    lines.push("With fatigue as assumed, {quoted_name(plan, winner)} wins by {lead}{caution}.")
+    lines.push("With fatigue as assumed, {quoted_name(names, winner)} wins by {lead}{caution}.")
   } else {
     lines.push("With fatigue as assumed, the top calendars tie.")
   }
@@ -156,16 +179,16 @@ fn verdict(plan: Plan, scope: Scope, study: Study) -> List<Text> {
   }
 
   if scores.leader() is not none {
-    lines.push(margin_for_error(plan, study, :lower))
-    lines.push(margin_for_error(plan, study, :higher))
+    lines.push(margin_for_error(names, study, :lower))
+    lines.push(margin_for_error(names, study, :higher))
     if study.if_lower is not none or study.if_higher is not none { lines.push(rough_warning) }
   }
 
   tests = "every fatigue test, from {lowest}% to {highest}% of assumed"
   if study.dependable is some(calendar) {
-    lines.push("{quoted_name(plan, calendar)} is dependable: it leads in {tests}.")
+    lines.push("{quoted_name(names, calendar)} is dependable: it leads in {tests}.")
   } else if constant_leader(study.trials) is some(calendar) {
-    lines.push("{quoted_name(plan, calendar)} leads in {tests}.")
+    lines.push("{quoted_name(names, calendar)} leads in {tests}.")
     lines.push("No calendar is dependable, though, since a lead marked close could be luck.")
   } else {
     lines.push("No calendar is dependable: none leads in {tests}.")
@@ -182,7 +205,7 @@ fn verdict(plan: Plan, scope: Scope, study: Study) -> List<Text> {
 }
 
 // Says how wrong the fatigue assumption must be, in one direction, to change the winner.
-fn margin_for_error(plan: Plan, study: Study, side: Side) -> Text {
+fn margin_for_error(names: [Text], study: Study, side: Side) -> Text {
   // Each tipping point is reported on its own side, with the fatigue that it was found at.
   claim if side == :lower and study.if_lower is some(point) {
     lost = point.lost.percent
@@ -198,7 +221,7 @@ fn margin_for_error(plan: Plan, study: Study, side: Side) -> Text {
 
   if study.tipping_point(side) is some(found) {
     change = match found.lost.scores.leader() {
-      some(calendar) => "{quoted_name(plan, calendar)} wins instead"
+      some(calendar) => "{quoted_name(names, calendar)} wins instead"
       none => "the top calendars tie"
     }
 

@@ -8,6 +8,7 @@ pub data Scope {
 }
 
 pub const whole_plan = Scope {}
+pub const mix_name = "Best mix"
 
 pub fn Scope.first_group(self) -> Int { @group else 0 }
 
@@ -32,4 +33,10 @@ pub fn Scope.first_supporter(self, plan: Plan) -> Int {
 // The fatigue tests are multiples of each group's own, so without any they vary nothing.
 pub fn Scope.has_fatigue(self, plan: Plan) -> Bool {
   @groups(plan).any(group => group.fatigue > 0.0)
+}
+
+pub fn Scope.calendar_names(self, plan: Plan) -> List<Text> {
+  var names = plan.calendars.map(calendar => "{calendar.name}")
+  if @mix is not none { names.push(mix_name) }
+  names
 }

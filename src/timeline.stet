@@ -1,7 +1,7 @@
 // Each calendar's months as CSV, for a spreadsheet.
 import csv
 import ./outcome { Outcome }
-import ./plan { Money, Plan }
+import ./plan { Money }
 
 data Row {
   calendar: Text,
@@ -22,13 +22,14 @@ data Row {
 
 Row is csv.Csv
 
-pub fn text(plan: Plan, outcomes: [Outcome]) -> Text {
+// `names` and `outcomes` have one for each calendar.
+pub fn text(names: [Text], outcomes: [Outcome]) -> Text {
   var writer = csv.Writer.for_people(',', line_ending: :lf)
   writer.write_header<Row>()
   for at, outcome in outcomes {
     for month, totals in outcome.months {
       row = Row {
-        calendar: plan.calendars[at].name,
+        calendar: names[at],
         year: month / 12 + 1,
         month: month % 12 + 1,
         raised: totals.books.raised,

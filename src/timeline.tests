@@ -13,7 +13,7 @@ fn rows_for(name: Str) -> List<Row> {
   })
 
   plan.calendars = [appeals("None", []), appeals(name, [2])]
-  csv.decode<Row>(text(plan, simulate_plan(plan, 100).outcomes), ',')
+  csv.decode<Row>(text(["None", name], simulate_plan(plan, 100).outcomes), ',')
 }
 
 test "there's a row for each calendar and month" {
