@@ -197,6 +197,11 @@ pub fn PlainTrial.under(self, percent: Int) -> PlainTrial {
   plain_trial(@plan, percent, @only, @mix)
 }
 
+pub fn PlainTrial.names(self) -> List<Text> {
+  own = @plan.calendars.map(calendar => "{calendar.name}")
+  if @mix is none { own } else { own + ["Best mix"] }
+}
+
 pub fn PlainTrial.nets(self) -> List<Int> { @outcomes.map(outcome => outcome.nets.sum()) }
 
 pub fn PlainTrial.leader(self) -> Int? {

@@ -3,9 +3,9 @@
 import json
 import server/scenarios { run_command, write_file }
 import ./main
-import ./model { PlainMonth, PlainTrial, plain_trial }
+import ./model { PlainMonth, PlainTrial, plain_mix, plain_trial }
 import ./plan { Group, Plan }
-import ./random_plans { any_plan }
+import ./random_plans { any_divided_plan, any_plan }
 import ./samples { appeals, quiet_group, quiet_plan }
 
 fn printed(plan: Plan, arguments: Str) -> Text {
@@ -29,7 +29,7 @@ fn rows_of(section: Str) -> List<Text> {
   })
 }
 
-fn income_rows(plan: Plan, assumed: PlainTrial) -> List<Text> {
+fn income_rows(assumed: PlainTrial) -> List<Text> {
   var rows: List<Text> = [
     "INCOME | Raised | Mailing cost | Net income | Net in year 1 | Net in year 10",
   ]
@@ -41,13 +41,13 @@ fn income_rows(plan: Plan, assumed: PlainTrial) -> List<Text> {
       net(outcome.months[..12]),
       net(outcome.months[108..]),
     ]
-    rows.push("{plan.calendars[at].name} | {cells.map(cents => money(cents)).join(" | ")}")
+    rows.push("{assumed.names()[at]} | {cells.map(cents => money(cents)).join(" | ")}")
   }
 
   rows
 }
 
-fn supporter_rows(plan: Plan, assumed: PlainTrial) -> List<Text> {
+fn supporter_rows(assumed: PlainTrial) -> List<Text> {
   var rows: List<Text> = [
     "SUPPORTERS | Remaining | Monthly | Lapsed | Opted out | Worn out | Contacts | Held back",
   ]
@@ -63,14 +63,14 @@ fn supporter_rows(plan: Plan, assumed: PlainTrial) -> List<Text> {
       outcome.months.sum(month => month.contacts),
       outcome.months.sum(month => month.held_back),
     ]
-    rows.push("{plan.calendars[at].name} | {cells.map(count => count.with_commas()).join(" | ")}")
+    rows.push("{assumed.names()[at]} | {cells.map(count => count.with_commas()).join(" | ")}")
   }
 
   rows
 }
 
-fn fatigue_rows(plan: Plan, trials: [PlainTrial]) -> List<Text> {
-  names = plan.calendars.map(calendar => "{calendar.name}")
+fn fatigue_rows(trials: [PlainTrial]) -> List<Text> {
+  names = trials[0].names()
   var rows: List<Text> = ["NET INCOME BY FATIGUE | {names.join(" | ")} | Leader"]
   for trial in trials {
     label = if trial.percent == 100 { "As assumed" } else { "{trial.percent}% of assumed" }
@@ -86,11 +86,11 @@ fn fatigue_rows(plan: Plan, trials: [PlainTrial]) -> List<Text> {
   rows
 }
 
-fn quoted(plan: Plan, calendar: Int) -> Text { "\"{plan.calendars[calendar].name}\"" }
+fn quoted(trial: PlainTrial, calendar: Int) -> Text { "\"{trial.names()[calendar]}\"" }
 
 // `trials` start at the assumed fatigue, and move away from it on one side. The lead may change
 // hands more than once, so this takes the printed tipping point and checks that it is one.
-fn expect_margin(line: Str, plan: Plan, trials: [PlainTrial], side: Str, step: Int) {
+fn expect_margin(line: Str, trials: [PlainTrial], side: Str, step: Int) {
   winner = trials[0].leader()
   first_loss = trials.find_where(trial => trial.leader() != winner) else {
     furthest = (trials[trials.size - 1].percent - 100) * step
@@ -113,7 +113,7 @@ fn expect_margin(line: Str, plan: Plan, trials: [PlainTrial], side: Str, step: I
   leader = trials[0].under(percent).leader()
   expect leader != winner
   change = if leader is some(at) {
-    "{quoted(plan, at)} wins instead"
+    "{quoted(trials[0], at)} wins instead"
   } else {
     "the top calendars tie"
   }
@@ -121,16 +121,16 @@ fn expect_margin(line: Str, plan: Plan, trials: [PlainTrial], side: Str, step: I
   expect line == "If fatigue is {error}% {side} ({percent}% of assumed), {change}."
 }
 
-fn opening(plan: Plan, assumed: PlainTrial) -> Text {
+fn opening(assumed: PlainTrial) -> Text {
   winner = assumed.leader() else return "With fatigue as assumed, the top calendars tie."
   ranked = assumed.nets().sorted().reversed()
   caution = if assumed.is_close() { ", which could be luck" } else { "" }
   lead = money(ranked[0] - ranked[1])
-  "With fatigue as assumed, {quoted(plan, winner)} wins by {lead}{caution}."
+  "With fatigue as assumed, {quoted(assumed, winner)} wins by {lead}{caution}."
 }
 
 // `lines` follow the verdict's first sentence, and say what the fatigue tests showed.
-fn expect_findings(lines: [Text], plan: Plan, trials: [PlainTrial]) {
+fn expect_findings(lines: [Text], trials: [PlainTrial]) {
   downward = trials.filter(trial => trial.percent <= 100).reversed()
   upward = trials.filter(trial => trial.percent >= 100)
   lowest = downward[downward.size - 1].percent
@@ -141,9 +141,9 @@ fn expect_findings(lines: [Text], plan: Plan, trials: [PlainTrial]) {
     return
   }
 
-  name = quoted(plan, winner)
-  expect_margin(lines[0], plan, downward, "lower", -1)
-  expect_margin(lines[1], plan, upward, "higher", 1)
+  name = quoted(trials[0], winner)
+  expect_margin(lines[0], downward, "lower", -1)
+  expect_margin(lines[1], upward, "higher", 1)
   if trials.any(trial => trial.leader() != winner) {
     // On that test's side, the sentence gives a tipping point.
     expect lines[2..] == [
@@ -161,9 +161,9 @@ fn expect_findings(lines: [Text], plan: Plan, trials: [PlainTrial]) {
 }
 
 fn expect_verdict(lines: [Text], plan: Plan, assumed: PlainTrial, trials: [PlainTrial]) {
-  expect lines[..2] == ["VERDICT", opening(plan, assumed)]
+  expect lines[..2] == ["VERDICT", opening(assumed)]
   if assumed.only is some(at) {
-    if plan.groups[at].fatigue > 0.0 { return expect_findings(lines[2..], plan, trials) }
+    if plan.groups[at].fatigue > 0.0 { return expect_findings(lines[2..], trials) }
     expect lines[2..]
       == ["No calendar is dependable: this group's fatigue is 0, so the tests vary nothing."]
     return
@@ -179,34 +179,35 @@ fn expect_verdict(lines: [Text], plan: Plan, assumed: PlainTrial, trials: [Plain
   end = lines.size - untested.size
   expect lines[end..]
     == untested.map(group => "The tests don't vary \"{group.name}\", whose fatigue is 0.")
-  expect_findings(lines[2..end], plan, trials)
+  expect_findings(lines[2..end], trials)
 }
 
-fn expect_report(report: Str, plan: Plan, only: Int? = none) {
+fn expect_report(report: Str, plan: Plan, only: Int? = none, mix: List<Int>? = none) {
   sections = report.split_text("\n\n").map(section => rows_of(section))
   expect sections.size == 5
 
-  assumed = plain_trial(plan, 100, only)
+  assumed = plain_trial(plan, 100, only, mix)
   count = assumed.outcomes[0].nets.size
   in_group = if only is some(at) { " in \"Group {at}\"" } else { "" }
   expect sections[0] == ["Ten years of {count} invented supporters{in_group} (seed {plan.seed})"]
-  expect sections[1] == income_rows(plan, assumed)
-  expect sections[2][..sections[2].size - 2] == supporter_rows(plan, assumed)  // A legend follows.
+  expect sections[1] == income_rows(assumed)
+  expect sections[2][..sections[2].size - 2] == supporter_rows(assumed)  // A legend follows.
 
   var percents = plan.fatigue_tests.map(percent => Int(percent)) + [100]
   percents.sort()
   percents.dedup()
   trials = percents.map(percent => assumed.under(percent))
-  expect sections[3] == fatigue_rows(plan, trials)
+  expect sections[3] == fatigue_rows(trials)
   expect_verdict(sections[4], plan, assumed, trials)
 }
 
-fn csv_lines(plan: Plan, only: Int? = none) -> List<Text> {
+fn csv_lines(plan: Plan, only: Int? = none, mix: List<Int>? = none) -> List<Text> {
   var lines: List<Text> = [
     "calendar,year,month,raised,spent,net,contacts,held_back,"
       + "one_time,monthly,payment_failed,lapsed,opted_out,worn_out",
   ]
-  for at, outcome in plain_trial(plan, 100, only).outcomes {
+  assumed = plain_trial(plan, 100, only, mix)
+  for at, outcome in assumed.outcomes {
     for year in 1..=10 {
       for month in 1..=12 {
         totals = outcome.months[12 * year + month - 13]
@@ -216,7 +217,7 @@ fn csv_lines(plan: Plan, only: Int? = none) -> List<Text> {
         counts.extend(totals.in_state)
         counts.extend([totals.opted_out, totals.worn_out])
         cells = amounts + counts.map(count => "{count}")
-        lines.push("{plan.calendars[at].name},{year},{month},{cells.join(",")}")
+        lines.push("{assumed.names()[at]},{year},{month},{cells.join(",")}")
       }
     }
   }
@@ -247,6 +248,55 @@ test "one group's report and CSV are the plain model's" (seed: Int, pick: u8) wi
     expect_report(printed(plan, arguments), plan, group)
     expect unquoted_lines(printed(plan, "--csv {arguments}")) == csv_lines(plan, group)
   })
+}
+
+fn group_rows(plan: Plan, start: Int, chosen: [Int]) -> List<Text> {
+  names = plan.calendars.map(calendar => "{calendar.name}")
+  var rows: List<Text> = ["NET INCOME BY GROUP | {names.join(" | ")} | Send"]
+  for at, group in plan.groups {
+    nets = plain_trial(plan, 100, at).nets().map(cents => money(cents)).join(" | ")
+    rows.push("{group.name} | {nets} | {names[chosen[at]]}")
+  }
+
+  rows.push(
+    "Each group keeps \"{names[start]}\" unless another calendar beats it there by more than luck."
+  )
+  rows
+}
+
+// Returns the output.
+fn expect_mix(plan: Plan) -> Text {
+  (start, chosen) = plain_mix(plan)
+  var rows = group_rows(plan, start, chosen), mix: List<Int>? = chosen
+  if chosen.all(calendar => calendar == start) {
+    rows.push("No group switches, so there is no mix to test.")
+    mix = none
+  }
+
+  output = printed(plan, "--mix plan.json")
+  (heading, some(report)) = output.cut_text("\n\n") else panic("a report follows")
+  expect rows_of(heading) == rows
+  expect_report(report, plan, mix: mix)
+  expect unquoted_lines(printed(plan, "--mix --csv plan.json")) == csv_lines(plan, mix: mix)
+  output
+}
+
+test "the mix's table, report and CSV are the plain model's" with scenarios {
+  set_time_limit(120s)
+  var outputs = ""
+  scenarios.run(main.main, autostart: false, () => {
+    for seed in 0..40 { outputs.add(expect_mix(any_divided_plan(seed))) }
+  })
+
+  phrases: List<Text> = [
+    "No group switches",
+    "Best mix (close)",
+    `"Best mix" is dependable`,
+    `"Best mix" leads in every`,
+    "wins instead",
+    "The tests don't vary",
+  ]
+  expect phrases.filter(phrase => not outputs.contains(phrase)) == []
 }
 
 // Free appeals, of which only the first is answered once fatigue has doubled. Generated plans
