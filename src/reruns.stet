@@ -24,17 +24,28 @@ table rerun_count(supporters: Headcount) -> Int {
 // The noise that the small groups make, averaged over their reruns.
 pub fn rerun_noise(plan: Plan, percent: Percent, scope: Scope = whole_plan) -> Noise {
   lineup = Lineup.new(plan, scope.mix)
-  parts = parallel.filled_by(most_reruns, rerun => run_again(plan, percent, scope, lineup, rerun))
+  headcount = plan.supporters()
+  first = scope.first_supporter(plan)
+  parts = parallel.filled_by(most_reruns, rerun => {
+    // Each rerun's people are numbered on from the last's, so that nobody's luck is used twice.
+    run_again(plan, percent, scope, lineup, rerun, first + (rerun + 1) * headcount)
+  })
+
   var whole = Noise.new(lineup.size())
   for part in parts { whole.add(part) }
   whole
 }
 
-fn run_again(plan: Plan, percent: Percent, scope: Scope, lineup: Lineup, rerun: Int) -> Noise {
+fn run_again(
+  plan: Plan,
+  percent: Percent,
+  scope: Scope,
+  lineup: Lineup,
+  rerun: Int,
+  first_id: Int,
+) -> Noise {
   var simulation = Simulation.new(lineup.size())
-
-  // Each rerun's people are numbered on from the last's, so that nobody's luck is used twice.
-  var first = (rerun + 1) * plan.supporters() + scope.first_supporter(plan)
+  var first = first_id
   for at, group in scope.groups(plan) {
     count = rerun_count(group.supporters)
     if rerun < count {
