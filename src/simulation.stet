@@ -92,7 +92,8 @@ pub fn Simulation.follow(
   require lineup.size() == @outcomes.size
   claim @outcomes.size == old @outcomes.size
   claim every at, outcome in @outcomes {
-    outcome.has_gained((old self).outcomes[at], supporter, lineup.schedule(at, group))
+    lineup.sent(at, group) is some(schedule)
+      and outcome.has_gained((old self).outcomes[at], supporter, schedule)
   }
 
   var nets = List<Money>()
@@ -156,18 +157,30 @@ spec fn covers(
 ) -> Bool {
   outcome.supporters == end - first and every month in 0..month_count {
     every figure: Figure {
-      outcome.months[month].figure(figure) == range_list(first, end).sum(id => {
-        if 0 <= id <= Int.max_value() and person(plan, id, percent) is some(start) {
-          share(start, lineup.schedule(calendar, group_of(plan, id)), month, figure)
-        } else {
-          0
-        }
-      })
+      outcome.months[month].figure(figure) == range_list(first, end)
+        .sum(id => share_of(id, plan, percent, lineup, calendar, month, figure))
     }
   }
 }
 
+// What the supporter with this number adds to one month's figure, under one calendar.
+spec fn share_of(
+  id: Int,
+  plan: Plan,
+  percent: Percent,
+  lineup: Lineup,
+  calendar: Int,
+  month: Int,
+  figure: Figure,
+) -> Int {
+  if not 0 <= id <= Int.max_value() { return 0 }
+  (start, group) = person(plan, id, percent) else return 0
+  schedule = lineup.sent(calendar, group) else return 0
+  share(start, schedule, month, figure)
+}
+
 // Only claims call this. The result is optional because a proof takes it as none after a panic.
-fn person(plan: Plan, id: Int, percent: Percent) -> Supporter? {
-  Supporter.new(plan, plan.groups[group_of(plan, id)], id, percent)
+fn person(plan: Plan, id: Int, percent: Percent) -> (Supporter, Int)? {
+  group = group_of(plan, id)
+  (Supporter.new(plan, plan.groups[group], id, percent), group)
 }
