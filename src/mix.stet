@@ -1,6 +1,7 @@
 // Chooses a calendar for each group, with fatigue as assumed.
 import parallel
 import ./noise { Noise }
+import ./outcome { net_cents }
 import ./plan { Money, Plan, as_assumed }
 import ./reruns { rerun_noise }
 import ./scope { Scope }
@@ -15,13 +16,62 @@ pub type Mix {
   pub readonly start: Int,
   pub readonly chosen: List<Int>,  // one calendar for each group
 }
+  claim @chosen.size == @groups.size
+
+  // Nobody is switched to a calendar that does no better for them.
+  claim every at, group in @groups {
+    @chosen[at] == @start or group.cents(@chosen[at]) > group.cents(@start)
+  }
+
+// The cents that one calendar nets from all of these groups.
+pub spec fn total_net(groups: [GroupResult], calendar: Int) -> Int {
+  groups.sum(group => group.cents(calendar))
+}
+
+pub spec fn GroupResult.cents(self, calendar: Int) -> Int {
+  if @nets.get(calendar) is some(net) { net.units } else { 0 }
+}
+
+// Whether `start` nets the most of the first `count` calendars, and is the first that does.
+pub spec fn is_best_start(groups: [GroupResult], count: Int, start: Int) -> Bool {
+  0 <= start < count and every rival in 0..count {
+    total_net(groups, rival) < total_net(groups, start)
+      or (total_net(groups, rival) == total_net(groups, start) and start <= rival)
+  }
+}
+
+// A group switches only to a calendar that beats the start by more than luck. It takes the one of
+// those that nets the most, or the first if they tie.
+spec fn GroupResult.is_best_choice(self, start: Int, chosen: Int) -> Bool {
+  0 <= start < @nets.size
+    and 0 <= chosen < @nets.size
+    and (chosen == start or @beats(chosen, start))
+    and every rival, net in @nets {
+      if @beats(rival, start) {
+        net < @nets[chosen] or (net == @nets[chosen] and chosen <= rival)
+      }
+    }
+}
 
 pub fn choose_mix(plan: Plan) -> Mix {
+  claim result.groups.size == plan.groups.size
+  claim every at, group in result.groups { identical(group, group_result(plan, at)) }
+  claim is_best_start(result.groups, plan.calendars.size, result.start)
+  claim every at, group in result.groups { group.is_best_choice(result.start, result.chosen[at]) }
+
   groups = parallel.filled_by(plan.groups.size, group => group_result(plan, group))
   Mix.new(groups, plan.calendars.size)
 }
 
 fn group_result(plan: Plan, group: Int) -> GroupResult {
+  // A group is judged as `--group` judges it, by its own people and reruns with fatigue as assumed.
+  spec own = simulate_plan(plan, as_assumed, Scope { group })
+  claim result.nets.size == own.outcomes.size
+  claim every at, outcome in own.outcomes { result.nets[at].units == net_cents(outcome.months) }
+  claim identical(result.noise, own.noise.widened_to(rerun_noise(plan, as_assumed, Scope {
+    group,
+  })))
+
   simulation = simulate_plan(plan, as_assumed, Scope { group })
   GroupResult {
     nets: simulation.outcomes.map(outcome => outcome.net()),
@@ -30,18 +80,42 @@ fn group_result(plan: Plan, group: Int) -> GroupResult {
 }
 
 fn Mix.new(take groups: List<GroupResult>, calendar_count: Size) -> Mix {
+  claim identical(result.groups, old groups)
+  claim is_best_start(result.groups, calendar_count, result.start)
+  claim every at, group in result.groups { group.is_best_choice(result.start, result.chosen[at]) }
+
   totals = List.filled_by(calendar_count, calendar => groups.sum(group => group.nets[calendar]))
   start = totals.find_max_by(net => net) else panic("a plan has calendars")
   chosen = groups.map(group => group.choose(start))
   Mix { groups, start, chosen }
 }
 
+// Whether `calendar` nets more than `start`, by more than luck.
+fn GroupResult.beats(self, calendar: Int, start: Int) -> Bool {
+  // Other claims call this, so they wouldn't notice a slip in it.
+  claim result
+    == (@nets[calendar] > @nets[start]
+      and not @noise.could_explain(calendar, start, @nets[calendar] - @nets[start]))
+
+  gain = @nets[calendar] - @nets[start]
+  gain > 0 and not @noise.could_explain(calendar, start, gain)
+}
+
 fn GroupResult.choose(self, start: Int) -> Int {
+  require 0 <= start < @nets.size
+  claim @is_best_choice(start, result)
+
   var best = start
   for calendar, net in @nets {
-    if net > @nets[best] and not @noise.could_explain(calendar, start, net - @nets[start]) {
-      best = calendar
+    invariant 0 <= best < @nets.size
+      and (best == start or (best < calendar and @beats(best, start)))
+    invariant every rival in 0..calendar {
+      if @beats(rival, start) {
+        @nets[rival] < @nets[best] or (@nets[rival] == @nets[best] and best <= rival)
+      }
     }
+
+    if @beats(calendar, start) and net > @nets[best] { best = calendar }
   }
 
   best
@@ -49,5 +123,8 @@ fn GroupResult.choose(self, start: Int) -> Int {
 
 // Returns none if no group switches, since the mix would only repeat the starting calendar.
 pub fn Mix.to_test(self) -> List<Int>? {
+  claim result
+    == if every calendar in @chosen { calendar == @start } { none } else { some(@chosen) }
+
   if @chosen.any(calendar => calendar != @start) { @chosen } else { none }
 }
