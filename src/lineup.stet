@@ -1,28 +1,20 @@
 // The calendars that are compared: the plan's own, and then any mix of them.
-import ./plan { Plan }
+import ./plan { Calendar, Plan }
 import ./schedule { Schedule }
 
 pub type Lineup {
-  pub readonly schedules: List<Schedule>,  // one for each of the plan's calendars
-  pub readonly mix: List<Int>?,            // which of those the mix sends to each group
+  schedules: List<Schedule>,     // one for each of the plan's calendars
+  pub readonly mix: List<Int>?,  // which of those the mix sends to each group
 }
 
 pub fn Lineup.new(plan: Plan, mix: List<Int>?) -> Lineup {
-  claim result.mix == mix and result.schedules.size == plan.calendars.size
-  claim every at, calendar in plan.calendars { result.schedules[at] == Schedule.new(calendar) }
+  claim result.is_for(plan) and result.mix == mix
 
   Lineup { schedules: plan.calendars.map(calendar => Schedule.new(calendar)), mix }
 }
 
 pub fn Lineup.size(self) -> Size {
   @schedules.size + if @mix is none { 0 } else { 1 }
-}
-
-// What `schedule` gives, for claims. It's none if there's no such calendar.
-pub spec fn Lineup.sent(self, calendar: Int, group: Int) -> Schedule? {
-  if calendar != @schedules.size { return @schedules.get(calendar) }
-  chosen = try @mix
-  @schedules.get(try chosen.get(group))
 }
 
 // What one of the calendars sends to one of the plan's groups.
@@ -32,3 +24,20 @@ pub fn Lineup.schedule(self, calendar: Int, group: Int) -> read Schedule {
   if calendar == @schedules.size and @mix is some(chosen) { return @schedules[chosen[group]] }
   @schedules[calendar]
 }
+
+pub spec fn Lineup.sent(self, calendar: Int, group: Int) -> Schedule? {
+  @schedules.get(own_calendar(@schedules.size, @mix, calendar, group))
+}
+
+// Which of the plan's own `count` calendars a group gets. The mix comes next, and gives its choice.
+pub spec fn own_calendar(count: Int, mix: List<Int>?, calendar: Int, group: Int) -> Int {
+  if calendar == count and mix is some(chosen) { chosen.get(group) else -1 } else { calendar }
+}
+
+pub spec fn Lineup.is_for(self, plan: Plan) -> Bool {
+  @schedules.size == plan.calendars.size
+    and every at, calendar in plan.calendars { schedule_of(calendar) == @schedules[at] }
+}
+
+// Only claims call this. The result is optional because a proof takes it as none after a panic.
+pub fn schedule_of(calendar: Calendar) -> Schedule? { Schedule.new(calendar) }

@@ -1,14 +1,15 @@
 // Runs every calendar on the same supporters, under one fatigue assumption.
 import parallel
 import ./contact_log { month_count }
-import ./life { Figure, share }
+import ./life { Figure }
 import ./lineup { Lineup }
 import ./noise { Noise }
 import ./outcome { Outcome, net_cents }
-import ./plan { Group, Money, Percent, Plan }
+import ./plan { Money, Percent, Plan }
 import ./scope { Scope, whole_plan }
 import ./scores { Scores }
 import ./supporter { Supporter }
+import ./tally { Tally, first_id, headcount }
 
 // The work is always split the same way, so the result doesn't depend on the number of cores.
 const part_count = 32
@@ -20,11 +21,19 @@ pub data Simulation {
 
 pub fn simulate_plan(plan: Plan, percent: Percent, scope: Scope = whole_plan) -> Simulation {
   // Every calendar's results count each of the scope's supporters once, and nobody else.
-  spec first_id = headcount(plan.groups[..scope.group else 0])
-  spec end_id = headcount(if scope.group is some(at) { plan.groups[..at + 1] } else { plan.groups })
+  spec first_group = scope.group else 0
+  spec end_group = if scope.group is some(at) { at + 1 } else { plan.groups.size }
   claim result.outcomes.size == plan.calendars.size + if scope.mix is none { 0 } else { 1 }
   claim every at, outcome in result.outcomes {
-    covers(outcome, plan, percent, Lineup.new(plan, scope.mix), at, first_id, end_id)
+    covers(
+      outcome,
+      plan,
+      percent,
+      scope.mix,
+      at,
+      first_id(plan, first_group),
+      first_id(plan, end_group),
+    )
   }
 
   lineup = Lineup.new(plan, scope.mix)
@@ -41,7 +50,7 @@ pub fn simulate_plan(plan: Plan, percent: Percent, scope: Scope = whole_plan) ->
   for done, part in parts {
     invariant whole.outcomes.size == lineup.size()
     invariant every at, outcome in whole.outcomes {
-      covers(outcome, plan, percent, lineup, at, first, first + part_start(count, done))
+      covers(outcome, plan, percent, lineup.mix, at, first, first + part_start(count, done))
     }
 
     whole.add(part)
@@ -55,16 +64,17 @@ fn part_start(count: Int, part: Int) -> Int { count * part / part_count }
 // Simulates the supporters numbered from `first` up to `end`.
 fn simulate_part(plan: Plan, percent: Percent, lineup: Lineup, first: Int, end: Int) -> Simulation {
   require 0 <= first <= end
+  proved require lineup.is_for(plan)
   claim result.outcomes.size == lineup.size()
   claim every at, outcome in result.outcomes {
-    covers(outcome, plan, percent, lineup, at, first, end)
+    covers(outcome, plan, percent, lineup.mix, at, first, end)
   }
 
   var part = Simulation.new(lineup.size())
   for id in first..end {
     invariant part.outcomes.size == lineup.size()
     invariant every at, outcome in part.outcomes {
-      covers(outcome, plan, percent, lineup, at, first, id)
+      covers(outcome, plan, percent, lineup.mix, at, first, id)
     }
 
     group = group_of(plan, id)
@@ -128,7 +138,7 @@ pub fn Simulation.scores(self, reruns: Noise) -> Scores {
 }
 
 // Supporters are numbered from 0, one group after another.
-fn group_of(plan: Plan, id: Int) -> Int {
+pub fn group_of(plan: Plan, id: Int) -> Int {
   // Each group has as many of the numbers as it has supporters.
   claim every at, group in plan.groups {
     if 0 <= id - headcount(plan.groups[..at]) < group.supporters { result == at }
@@ -143,44 +153,20 @@ fn group_of(plan: Plan, id: Int) -> Int {
   panic("every id is in a group")
 }
 
-spec fn headcount(groups: [Group]) -> Int { groups.sum(group => group.supporters) }
-
 // Whether each of an outcome's figures is the total over the supporters from `first` up to `end`.
-spec fn covers(
+pub spec fn covers(
   outcome: Outcome,
   plan: Plan,
   percent: Percent,
-  lineup: Lineup,
+  mix: List<Int>?,
   calendar: Int,
   first: Int,
   end: Int,
 ) -> Bool {
   outcome.supporters == end - first and every month in 0..month_count {
     every figure: Figure {
-      outcome.months[month].figure(figure) == range_list(first, end)
-        .sum(id => share_of(id, plan, percent, lineup, calendar, month, figure))
+      outcome.months[month].figure(figure)
+        == Tally { plan, percent, mix, calendar, month, figure }.over(first, end)
     }
   }
-}
-
-// What the supporter with this number adds to one month's figure, under one calendar.
-spec fn share_of(
-  id: Int,
-  plan: Plan,
-  percent: Percent,
-  lineup: Lineup,
-  calendar: Int,
-  month: Int,
-  figure: Figure,
-) -> Int {
-  if not 0 <= id <= Int.max_value() { return 0 }
-  (start, group) = person(plan, id, percent) else return 0
-  schedule = lineup.sent(calendar, group) else return 0
-  share(start, schedule, month, figure)
-}
-
-// Only claims call this. The result is optional because a proof takes it as none after a panic.
-fn person(plan: Plan, id: Int, percent: Percent) -> (Supporter, Int)? {
-  group = group_of(plan, id)
-  (Supporter.new(plan, plan.groups[group], id, percent), group)
 }

@@ -1,5 +1,5 @@
 import ./books { Books }
-import ./plan as plans { Amount, Calendar }
+import ./plan as plans { Amount, Calendar, Group }
 import ./random_plans { any_mix, any_plan }
 import ./reruns { rerun_noise }
 import ./samples { appeals, every_month, quiet_group, quiet_plan, sending }
