@@ -1,11 +1,15 @@
 // Chooses a calendar for each group, with fatigue as assumed.
+part mix_proofs
+
 import parallel
+import ./lineup { own_calendar }
 import ./noise { Noise }
 import ./outcome { net_cents }
 import ./plan { Money, Plan, as_assumed }
 import ./reruns { rerun_noise }
 import ./scope { Scope }
-import ./simulation { simulate_plan }
+import ./simulation { Simulation, simulate_plan }
+import ./tally { first_id, group_net, net_is_tallied, net_over, nets_add_up }
 
 // What each of the plan's calendars nets from one group, and how much of each gap could be luck.
 pub data GroupResult { nets: List<Money>, noise: Noise }
@@ -56,6 +60,12 @@ spec fn GroupResult.is_best_choice(self, start: Int, chosen: Int) -> Bool {
 pub fn choose_mix(plan: Plan) -> Mix {
   claim result.groups.size == plan.groups.size
   claim every at, group in result.groups { identical(group, group_result(plan, at)) }
+  claim every at, group in result.groups {
+    every calendar in 0..plan.calendars.size {
+      group.cents(calendar) == group_net(plan, calendar, at)
+    }
+  }
+
   claim is_best_start(result.groups, plan.calendars.size, result.start)
   claim every at, group in result.groups { group.is_best_choice(result.start, result.chosen[at]) }
 
@@ -66,13 +76,19 @@ pub fn choose_mix(plan: Plan) -> Mix {
 fn group_result(plan: Plan, group: Int) -> GroupResult {
   // A group is judged as `--group` judges it, by its own people and reruns with fatigue as assumed.
   spec own = simulate_plan(plan, as_assumed, Scope { group })
-  claim result.nets.size == own.outcomes.size
-  claim every at, outcome in own.outcomes { result.nets[at].units == net_cents(outcome.months) }
+  claim result.nets.size == plan.calendars.size
+  claim every at in 0..plan.calendars.size { result.cents(at) == group_net(plan, at, group) }
   claim identical(result.noise, own.noise.widened_to(rerun_noise(plan, as_assumed, Scope {
     group,
   })))
 
   simulation = simulate_plan(plan, as_assumed, Scope { group })
+  prove every at, outcome in simulation.outcomes {
+    net_cents(outcome.months) == group_net(plan, at, group)
+  } by {
+    net_is_tallied(outcome, plan, none, at, first_id(plan, group), first_id(plan, group + 1))
+  }
+
   GroupResult {
     nets: simulation.outcomes.map(outcome => outcome.net()),
     noise: simulation.noise.widened_to(rerun_noise(plan, as_assumed, Scope { group })),

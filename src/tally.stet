@@ -1,9 +1,11 @@
 // Defines the figures that a simulation has to give, so that claims can compare those of the whole
 // plan with those of its groups. The program runs none of this.
+import ./contact_log { month_count }
 import ./life { Figure, share }
 import ./lineup { own_calendar, schedule_of }
-import ./plan { Group, Percent, Plan }
-import ./simulation { group_of }
+import ./outcome { Outcome, net_cents }
+import ./plan { Group, Percent, Plan, as_assumed }
+import ./simulation { covers, group_of }
 import ./supporter { Supporter }
 
 pub spec fn headcount(groups: [Group]) -> Int { groups.sum(group => group.supporters) }
@@ -76,5 +78,89 @@ pub proof fn group_keeps_its_figures(tally: Tally, group: Int) {
 
   prove every id in first_id(tally.plan, group)..first_id(tally.plan, group + 1) {
     tally.share_of(id) == unmixed.share_of(id)
+  }
+}
+
+// A figure's total over all ten years, with fatigue as assumed.
+spec fn ten_years(
+  plan: Plan,
+  mix: List<Int>?,
+  calendar: Int,
+  figure: Figure,
+  first: Int,
+  end: Int,
+) -> Int {
+  range_list(0, month_count).sum(
+    month => Tally { plan, percent: as_assumed, mix, calendar, month, figure }.over(first, end)
+  )
+}
+
+// The cents that a calendar nets from the supporters from `first` up to `end`.
+pub spec fn net_over(plan: Plan, mix: List<Int>?, calendar: Int, first: Int, end: Int) -> Int {
+  ten_years(plan, mix, calendar, :raised, first, end)
+    - ten_years(plan, mix, calendar, :spent, first, end)
+}
+
+pub spec fn group_net(plan: Plan, calendar: Int, group: Int) -> Int {
+  net_over(plan, none, calendar, first_id(plan, group), first_id(plan, group + 1))
+}
+
+pub proof fn net_is_tallied(
+  outcome: Outcome,
+  plan: Plan,
+  mix: List<Int>?,
+  calendar: Int,
+  first: Int,
+  end: Int,
+) {
+  require covers(outcome, plan, as_assumed, mix, calendar, first, end)
+  claim net_cents(outcome.months) == net_over(plan, mix, calendar, first, end)
+
+  prove every month in 0..month_count {
+    outcome.months[month].figure(:raised) == outcome.months[month].books.raised.units
+      and outcome.months[month].figure(:spent) == outcome.months[month].books.spent.units
+  }
+
+  prove outcome.months.sum(month => month.books.raised.units)
+    == ten_years(plan, mix, calendar, :raised, first, end)
+  prove outcome.months.sum(month => month.books.spent.units)
+    == ten_years(plan, mix, calendar, :spent, first, end)
+}
+
+// What a calendar nets from the first `count` groups is what each nets alone under what it's sent.
+pub proof fn nets_add_up(plan: Plan, mix: List<Int>?, calendar: Int, count: Int) {
+  require 0 <= count <= plan.groups.size
+  claim net_over(plan, mix, calendar, 0, first_id(plan, count))
+    == range_list(0, count).sum(group => {
+      group_net(plan, own_calendar(plan.calendars.size, mix, calendar, group), group)
+    })
+
+  decreases count
+
+  if count == 0 { return }
+  nets_add_up(plan, mix, calendar, count - 1)
+  one_more_group(plan, mix, calendar, :raised, count - 1)
+  one_more_group(plan, mix, calendar, :spent, count - 1)
+}
+
+proof fn one_more_group(plan: Plan, mix: List<Int>?, calendar: Int, figure: Figure, group: Int) {
+  require 0 <= group < plan.groups.size
+
+  spec first = first_id(plan, group)
+  spec end = first_id(plan, group + 1)
+  spec sent = own_calendar(plan.calendars.size, mix, calendar, group)
+  claim ten_years(plan, mix, calendar, figure, 0, end)
+    == ten_years(plan, mix, calendar, figure, 0, first)
+      + ten_years(plan, none, sent, figure, first, end)
+
+  prove every month in 0..month_count {
+    tally = Tally { plan, percent: as_assumed, mix, calendar, month, figure }
+    tally.over(0, end)
+      == tally.over(0, first) + Tally { ..tally, mix: none, calendar: sent }.over(first, end)
+  } by {
+    group_keeps_its_figures(
+      Tally { plan, percent: as_assumed, mix, calendar, month, figure },
+      group,
+    )
   }
 }
