@@ -30,6 +30,7 @@ proof fn mix_beats(plan: Plan, mix: Mix, rival: Int) {
   claim net_over(plan, mix.chosen, last, 0, first_id(plan, count))
     > net_over(plan, mix.chosen, rival, 0, first_id(plan, count))
 
+  // Each side is the sum of what the groups net alone, and those that switch all gain.
   nets_add_up(plan, mix.chosen, last, count)
   nets_add_up(plan, mix.chosen, rival, count)
   sum_same(

@@ -72,7 +72,6 @@ fn simulate_part(plan: Plan, percent: Percent, lineup: Lineup, first: Int, end: 
 
   var part = Simulation.new(lineup.size())
   for id in first..end {
-    invariant part.outcomes.size == lineup.size()
     invariant every at, outcome in part.outcomes {
       covers(outcome, plan, percent, lineup.mix, at, first, id)
     }

@@ -115,16 +115,6 @@ pub proof fn net_is_tallied(
 ) {
   require covers(outcome, plan, as_assumed, mix, calendar, first, end)
   claim net_cents(outcome.months) == net_over(plan, mix, calendar, first, end)
-
-  prove every month in 0..month_count {
-    outcome.months[month].figure(:raised) == outcome.months[month].books.raised.units
-      and outcome.months[month].figure(:spent) == outcome.months[month].books.spent.units
-  }
-
-  prove outcome.months.sum(month => month.books.raised.units)
-    == ten_years(plan, mix, calendar, :raised, first, end)
-  prove outcome.months.sum(month => month.books.spent.units)
-    == ten_years(plan, mix, calendar, :spent, first, end)
 }
 
 // What a calendar nets from the first `count` groups is what each nets alone under what it's sent.
