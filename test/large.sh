@@ -8,13 +8,14 @@ set -eu
 write_plan() {
   supporters=$1
   months=$2
+  earlier_group=${3:-}
   cat > plan.json <<PLAN
 {
   "yearly_cap": 366,
   "fatigue_tests": [200],
   "costs": { "appeal": 1, "monthly_ask": 0, "thank_you": 0, "payment_reminder": 0 },
   "assumptions": { "spread": 0, "cancel": 0, "payment_failure": 0 },
-  "groups": [{
+  "groups": [$earlier_group{
     "name": "All", "supporters": $supporters, "starts_as": "monthly",
     "gift": 1000000, "monthly_gift": 1000000,
     "response": 1, "lapsed_response": 0, "monthly_response": 0, "opt_out": 0, "fatigue": 1e-300
@@ -34,6 +35,17 @@ expect_text() {
 write_plan 10000000 12
 "$PROGRAM" --csv plan.json > out
 expect_text 'Asking,10,12,20000000000000.00,10000000.00,19999990000000.00,10000000,0,0,10000000,0,0,0,0'
+
+# Ten of them are now people who never give, so the mix saves their ten appeals each December.
+write_plan 9999990 12 '{
+  "name": "Never", "supporters": 10, "starts_as": "lapsed", "gift": 0, "monthly_gift": 0,
+  "response": 0, "lapsed_response": 0, "monthly_response": 0, "opt_out": 0, "fatigue": 0
+}, '
+"$PROGRAM" --mix --csv plan.json > out
+expect_text 'Asking,10,12,19999980000000.00,10000000.00,19999970000000.00,10000000,0,0,9999990,0,10,0,0'
+expect_text 'Best mix,10,12,19999980000000.00,9999990.00,19999970000010.00,9999990,0,0,9999990,0,10,0,0'
+"$PROGRAM" --group All --csv plan.json > out
+expect_text 'Asking,10,12,19999980000000.00,9999990.00,19999970000010.00,9999990,0,0,9999990,0,0,0,0'
 
 # 31 appeals a month are 372 a year, of which the cap lets 366 through.
 months=$(for _ in $(seq 31); do seq 12; done | paste -sd, -)

@@ -22,10 +22,14 @@ example="$(dirname "$0")/../examples/river-trust.json"
 expect_exit 0 "$PROGRAM" "$example"
 diff "${example%.json}.txt" out
 
-# The report doesn't depend on the number of cores.
+# The reports don't depend on the number of cores.
 for cores in 1 3; do
   expect_exit 0 env STET_CORES=$cores "$PROGRAM" "$example"
   diff "${example%.json}.txt" out
+  expect_exit 0 env STET_CORES=$cores "$PROGRAM" --group 'Loyal donors' "$example"
+  diff "${example%.json}-loyal.txt" out
+  expect_exit 0 env STET_CORES=$cores "$PROGRAM" --mix "$example"
+  diff "${example%.json}-mix.txt" out
 done
 
 echo '{}' > empty.json
@@ -45,8 +49,8 @@ expect_text err 'the output is incomplete'
 
 # Whatever a command line would have printed, losing it exits with 3. One that prints nothing keeps
 # its exit code.
-sed 's/"supporters": [0-9]*/"supporters": 5/' "$example" > small.json
-words='-h --help --csv --version small.json empty.json missing'
+sed 's/"supporters": [0-9]*/"supporters": 5/; s/Loyal donors/Loyal/' "$example" > small.json
+words='-h --help --csv --mix --group=loyal --version small.json empty.json missing'
 for first in '' $words; do
   for second in '' $words; do
     code_when_full=0
