@@ -7,6 +7,8 @@ and who's left, and then how wrong your fatigue assumption must be to change the
     stet release -o out/goodwill
     out/goodwill examples/river-trust.json
     out/goodwill --csv examples/river-trust.json    # each calendar month by month, for a spreadsheet
+    out/goodwill --group "Loyal donors" examples/river-trust.json    # one group alone
+    out/goodwill --mix examples/river-trust.json    # a calendar for each group
 
 The CSV has no byte-order mark, so import it as UTF-8.
 
@@ -42,8 +44,41 @@ they were split into five.
 Results shift with the seed, and less so with more supporters. On four cores, the example takes a
 second or two, and under a minute with a million supporters.
 
-It exits with 1 for a bad plan, 2 for a bad command line or an unreadable file, and 3 if output was
-lost.
+It exits with 1 for a bad plan, 2 for a bad command line, an unknown group or an unreadable file,
+and 3 if output was lost.
+
+## One group
+`--group NAME` prints the report, or with `--csv` the CSV, for that group alone. Case doesn't matter.
+Its people and their luck are the ones that it has in the whole plan, so the groups add up to the
+whole. Leaders, close leads, tipping points and what's dependable are judged from that group alone.
+[The report on "Loyal donors"](examples/river-trust-loyal.txt) has a different winner:
+
+    Ten years of 2,500 invented supporters in "Loyal donors" (seed 1)
+    ...
+    With fatigue as assumed, "Every month" wins by 246,687.27.
+
+## A calendar for each group
+`--mix` chooses each group's calendar, with fatigue as assumed. Every group starts on the calendar
+that nets the most for the whole plan. It switches only to one that beats that one, in that group, by
+more than luck. If several do, it takes the one that nets it the most.
+[On the example](examples/river-trust-mix.txt), two groups switch:
+
+    NET INCOME BY GROUP  Every month     Quarterly  Year end only           Send
+    New donors            -39,948.78     43,526.78      47,298.12      Quarterly
+    Loyal donors          658,763.92    412,076.65     153,967.99    Every month
+    Monthly givers        808,783.62  1,175,945.96   1,362,060.93  Year end only
+    Each group keeps "Quarterly" unless another calendar beats it there by more than luck.
+
+The usual report follows, with one more calendar, "Best mix", which sends each group its choice. Here
+it nets 27% more than "Quarterly". It's chosen once, so a fatigue test or a tipping point shows how
+that same mix fares if the assumption is wrong. If no group switches, there's no "Best mix".
+
+**The mix is chosen and scored on the same invented people, which can flatter it, most of all with
+many small groups.** A group that switched by luck still counts its gain, in the fatigue tests too.
+Try other seeds, and trust the switches that stay.
+
+With `--csv`, only the months are printed, with those of "Best mix" last. `--mix` can't be used with
+`--group`, and exits with 1 if the plan has its own calendar named "Best mix".
 
 ## The plan
 Start from a copy of [examples/river-trust.json](examples/river-trust.json). Rates run from 0 to 1,
@@ -110,8 +145,16 @@ charity's data.
 - **Caps.** Every contact that's counted for a supporter is in their log, and no twelve months in a
   row count more than the lower of the charity's cap and their group's.
 - **Nobody is lost or counted twice.** Each figure in each month of a calendar's results is the total
-  over just the plan's supporters, each once and in their own group. The four giving states are
-  never negative, and add up to the plan's headcount. Every calendar starts from the same people.
+  over just the plan's supporters, or the one group's, each once and in their own group. The four
+  giving states are never negative, and add up to that headcount. Every calendar starts from the
+  same people.
+- **The groups add up** to the whole plan, in each figure of every month, under every calendar and
+  any fatigue. That a group's reruns are the ones it has in the whole plan is only tested.
+- **The mix.** It starts from the calendar that nets the most. A group switches if, and only if, some
+  calendar beats that one there by more than the estimate of luck, and takes the best that does.
+  Ties go to the first. Under the mix, each group has just the figures that it has under its chosen
+  calendar, at any fatigue. If any group switches, the mix nets more than every single calendar,
+  with fatigue as assumed.
 - **Costs.** A month's spending is the plan's price for each contact that was sent, to the cent.
   Which mailings a calendar makes due is only tested.
 - **Gifts.** A supporter's month raises one monthly payment if their monthly gift was there at its
@@ -136,20 +179,23 @@ charity's data.
   nearest such test, but the winner may also lose at a nearer percentage that wasn't tried. The
   report's sentence for it gives that side and that percentage, and a later line calls it rough.
 
+With `--group`, "some group" and "every group" above mean that group alone.
+
 The proofs stop at the printing, apart from the verdict's sentences that are named above. Nor do
 they say that a percentage scales anyone's fatigue rightly, or who opts out, cancels or lapses when.
 
 **Only tested:**
 - The amounts, the moves between states, the changes in interest, and whether a lead is close. They
   are compared with a plain version of the model, on generated plans of 2 to 4 calendars and up to
-  150 supporters, at any fatigue. It shares the program's dice, which have tests of their own, and
+  200 supporters, at any fatigue. It shares the program's dice, which have tests of their own, and
   both follow one reading of "The model" above.
 - The report and the CSV. Every figure and verdict that the command prints for such plans is
-  compared with the plain version's.
+  compared with the plain version's, with `--group`, with `--mix` and with neither.
 - That another seed seldom overturns a lead that isn't marked close, even if it hangs on one major
   donor's gift, sign-up, cancellation, failed payment or opt-out.
 - That calendars get the same luck, and that the report is the same on any number of cores.
-- Reading a plan, the exit codes, and that the largest plans run.
+- Reading a plan and the options, finding a group by its name, the exit codes, and that the largest
+  plans run.
 
 **Checked at run time:** the ranges of a plan's values, as it's read, and overflow and indexes. A
 total that overflowed would stop the program, and not be printed.
