@@ -1,7 +1,8 @@
 # Notes
 
 ## Rules that must always hold
-1. A supporter who opts out is never contacted again, not even about a failed payment.
+1. A supporter who opts out is never contacted again, not even about a failed payment or to thank
+   them for a yes.
 2. Nobody gets more contacts in any twelve months in a row than their cap allows.
 3. Everyone is in exactly one giving state each month, so nobody is lost or counted twice.
 4. A calendar is called dependable only if it leads in every fatigue test, and those tests vary some
@@ -14,10 +15,20 @@
    fatigue test. A group that's shown alone has the people and luck that it has in the whole plan.
 9. Under "Best mix", each group has exactly the results that it has under its chosen calendar.
 10. With fatigue as assumed, "Best mix" nets more than every single calendar.
+11. Each thank-you that `thank_gifts` adds answers one yes from that person in that month, and no yes
+    is thanked twice.
+12. A calendar without `thank_gifts` has the same figures whether or not another calendar has it.
 
 ## Other rules that a user would notice
 - A cap is first come, first served, and keeps no room for December. Within a month, a payment
   reminder goes first, and then the mailings in the plan's order. One that's held back isn't sent later.
+- Rules 1 and 2 outrank `thank_gifts`. Someone who says yes and opts out at the same ask isn't
+  thanked. A thank-you for a yes counts toward the cap as soon as it's due, so it can be held back,
+  or take the place of a later ask.
+- A thank-you for a yes can prompt an opt-out, like any contact. It has luck of its own, and leaves
+  that of the calendar's mailings alone.
+- Someone signs up only once in a month, so a second monthly ask after that brings no thank-you.
+- A gift is thanked whatever its size, even in a group whose `gift` is 0.
 - A month's mailing lists are drawn up after its monthly payments and before its first mailing.
 - Opting out ends contact, and not a monthly gift, which goes on until it's canceled or fails. So
   opting out is counted beside the giving states, and isn't one of them.
