@@ -35,12 +35,12 @@ test "a roll repeats, and differs by seed, supporter, question, month and turn" 
   for luck in [Luck.new(1, 1), Luck.new(1, 2), Luck.new(2, 1)] {
     for question in Question.all {
       for month in 0..month_count {
-        for turn in 0..2 { rolls.add(luck.roll(question, month, turn).bits()) }
+        for turn in -2..2 { rolls.add(luck.roll(question, month, turn).bits()) }
       }
     }
   }
 
-  expect rolls.size == 3 * 9 * 120 * 2
+  expect rolls.size == 3 * 9 * 120 * 4
 }
 
 // The plain model in the tests rolls these same dice, so it wouldn't notice if they were loaded.
@@ -49,6 +49,7 @@ test "two rolls are even, and independent of each other" {
     (Question.opts_out, 0, 0, 0),
     (Question.gives, 1, 0, 0),
     (Question.gives, 0, 1, 0),
+    (Question.gives, 0, -1, 0),
     (Question.gives, 0, 0, 1),
   )
   var cells = [0; 16]

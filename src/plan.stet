@@ -64,7 +64,11 @@ pub fn Mailing.goes_to(self, state: GivingState) -> Bool {
   if @to is some(states) { states.has(state) } else { true }
 }
 
-pub data Calendar { name: Name, mailings: List<Mailing> }
+pub data Calendar {
+  name: Name,
+  mailings: List<Mailing>,
+  thank_gifts: Bool = false,  // whether each yes to an ask brings a thank-you
+}
 
 pub data Plan {
   seed: Int = 1,

@@ -35,6 +35,23 @@ test "a misspelled or missing setting is refused" {
   expect refusal(`"yearly_cap": 14,`, "") == `"yearly_cap": is needed`
 }
 
+test "thank_gifts is true or false, and false if it's left out" {
+  is_on = each(true, false)
+  plan = read(example.replace(`"Quarterly"`, `"Quarterly", "thank_gifts": ` + "{is_on}"))
+  expect plan.calendars.map(calendar => calendar.thank_gifts) == [false, is_on, false]
+}
+
+test "any other thank_gifts is refused by name" {
+  value = each(`"yes"`, `"true"`, "1", "0", "null", "[true]", `{}`)
+  expect refusal(`"Quarterly"`, `"Quarterly", "thank_gifts": ` + value).contains("thank_gifts")
+}
+
+test "a bare word for thank_gifts isn't JSON, and is refused by its line" {
+  word = each("True", "yes", "tru", "falsey")
+  expect refusal(`"Quarterly"`, `"Quarterly", "thank_gifts": ` + word)
+    .starts_with("must be JSON, but has a syntax error at line 31,")
+}
+
 test "a monthly ask can't choose its audience" {
   expect refusal("[5]", `[5], "to": ["lapsed"]`).contains("a monthly_ask is for one-time givers")
 }

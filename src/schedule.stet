@@ -2,7 +2,7 @@ import ./contact_log { Month }
 import ./plan { Calendar, GivingState, MailingKind }
 
 // A calendar, laid out so that it's quick to ask what one supporter is due in one month.
-pub type Schedule { due: List<List<MailingKind>> }
+pub type Schedule { due: List<List<MailingKind>>, pub readonly thank_gifts: Bool }
   claim @due.size == 12 * GivingState.all.size
 
   // Only one-time givers are asked to give monthly.
@@ -21,7 +21,7 @@ pub fn Schedule.new(calendar: Calendar) -> Schedule {
     }
   }
 
-  Schedule { due }
+  Schedule { due, thank_gifts: calendar.thank_gifts }
 }
 
 // The mailings are in the order of the plan, which decides who gets the last place under a cap.

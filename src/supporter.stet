@@ -160,9 +160,10 @@ pub fn Supporter.live(edit self, month: Month, schedule: Schedule) -> Books {
     turn = repeats * Contact.all.size + Int(contact)
     if @contact(contact, month, turn, edit books) {
       spec raised = books.raised
-      @answer(mailing, month, turn, edit books)
+      said_yes = @answer(mailing, month, turn, edit books)
       spec gifts += if books.raised == raised { 0 } else { 1 }
       @interest.fade(@fatigue * contact.tiring)  // An ask costs later, and not in its own answer.
+      if said_yes and schedule.thank_gifts { @thank(month, turn, edit books) }
     }
   }
 
@@ -227,20 +228,44 @@ fn Supporter.contact(edit self, kind: Contact, month: Month, turn: Int, edit boo
   true
 }
 
-fn Supporter.answer(edit self, mailing: MailingKind, month: Month, turn: Int, edit books: Books) {
+// Returns whether they said yes, with a gift or a sign-up.
+fn Supporter.answer(
+  edit self,
+  mailing: MailingKind,
+  month: Month,
+  turn: Int,
+  edit books: Books,
+) -> Bool {
   match mailing {
     :appeal => {
       rate = if @state == :lapsed { @group.lapsed_response } else { @group.response }
-      if not @interest.responds(rate, @luck.roll(:gives, month, turn)) { return }
+      if not @interest.responds(rate, @luck.roll(:gives, month, turn)) { return false }
       books.raised += @gift
       @last_gift_month = month
       @interest.grow(@plan.assumptions.warmth)
       if @state == :lapsed { @state = :one_time }
+      true
     }
     :monthly_ask => {
+      if @state == :monthly { return false }  // They signed up at an earlier ask this month.
       roll = @luck.roll(:starts_monthly, month, turn)
-      if @interest.responds(@group.monthly_response, roll) { @state = :monthly }
+      if not @interest.responds(@group.monthly_response, roll) { return false }
+      @state = :monthly
+      true
     }
-    :thank_you => @interest.grow(@plan.assumptions.warmth)
+    :thank_you => {
+      @interest.grow(@plan.assumptions.warmth)
+      false
+    }
   }
+}
+
+// Thanks them for a yes, unless they've opted out or reached their cap.
+fn Supporter.thank(edit self, month: Month, ask_turn: Int, edit books: Books) {
+  thanks = Contact.thank_you
+
+  // No other contact has a negative turn, so this neither shares nor shifts another's luck.
+  if not @contact(thanks, month, -1 - ask_turn, edit books) { return }
+  @interest.grow(@plan.assumptions.warmth)
+  @interest.fade(@fatigue * thanks.tiring)
 }

@@ -5,8 +5,13 @@ import ./samples { every_month, quiet_group, quiet_plan, sending }
 data Life { books: Books, states: List<GivingState>, contacts: List<Month>, interest: F64 }
 
 // Steps one supporter from the plan's first group through ten years.
-fn life(plan: Plan, mailings: [Mailing], fatigue_percent: Percent = 100) -> Life {
-  schedule = Schedule.new(Calendar { name: "Test", mailings })
+fn life(
+  plan: Plan,
+  mailings: [Mailing],
+  fatigue_percent: Percent = 100,
+  thank_gifts: Bool = false,
+) -> Life {
+  schedule = Schedule.new(Calendar { name: "Test", mailings, thank_gifts })
   var supporter = Supporter.new(plan, plan.groups[0], 0, fatigue_percent)
   var books = Books {}, states = List<GivingState>()
   for month in 0..month_count {
@@ -133,4 +138,73 @@ test "no reminder follows an opt-out" {
 test "reminders count toward the cap" {
   expect life(Plan { ..shaky_plan(), yearly_cap: 2 }, []).books
     == Books { raised: 20, spent: 0.50, contacts: 2, held_back: 1 }
+}
+
+// Says yes to every ask.
+fn willing_plan(starts_as: GivingState = :one_time) -> Plan {
+  quiet_plan(Group {
+    ..quiet_group(),
+    starts_as,
+    response: 1.0,
+    lapsed_response: 1.0,
+    monthly_response: 1.0,
+  })
+}
+
+test "each gift is thanked in its month, beside the calendar's own thank-yous" {
+  mailings = [sending(:appeal, [6, 12, 12]), sending(:thank_you, [12])]
+  starts_as = each(GivingState.all)
+  reminders = if starts_as == :payment_failed { 1 } else { 0 }
+  thanked = life(willing_plan(starts_as), mailings, thank_gifts: true)
+  expect thanked.contacts[reminders..][..8] == [5, 5, 11, 11, 11, 11, 11, 17]
+  expect thanked.books.contacts == 70 + reminders
+  expect thanked.books.spent.units == 5000 + 25 * reminders
+}
+
+test "a sign-up is thanked once, however often it's asked for that month" {
+  expect life(willing_plan(), [sending(:monthly_ask, [1, 1, 1])], thank_gifts: true).books
+    == Books { raised: 1190, spent: 6.50, contacts: 4 }
+}
+
+test "a gift of nothing is still a yes" {
+  var plan = willing_plan()
+  plan.groups[0].gift = 0
+  expect life(plan, [sending(:appeal, [1])], thank_gifts: true).books
+    == Books { spent: 15, contacts: 20 }
+}
+
+test "no thanks go to a no, a monthly payment, a fixed one or a gift from before year 1" {
+  plan = each(quiet_plan(quiet_group()), monthly_plan(), shaky_plan())
+  mailings = [sending(:appeal, [1]), sending(:monthly_ask, [2]), sending(:thank_you, [3])]
+  expect life(plan, mailings, thank_gifts: true) == life(plan, mailings)
+}
+
+test "thanks come after the ask has tired them, and before the next mailing" {
+  var plan = willing_plan()
+  plan.assumptions.warmth = 0.5
+  plan.groups[0].fatigue = 0.25
+  (ask, thanks) = (sending(:appeal, [1]), sending(:thank_you, [1]))
+  expect life(plan, [ask, ask], thank_gifts: true) == life(plan, [ask, thanks, ask, thanks])
+}
+
+test "someone who says yes and opts out at the same ask isn't thanked" {
+  var plan = willing_plan()
+  plan.groups[0].opt_out = 1.0
+  thanked = life(plan, [sending(each(:appeal, :monthly_ask), [1])], thank_gifts: true)
+  expect thanked.books.raised > 0 and thanked.contacts == [0] and thanked.books.held_back == 0
+}
+
+test "thanks that the cap holds back cost nothing, don't warm, and aren't sent later" {
+  var plan = Plan { ..willing_plan(), yearly_cap: 1 }
+  plan.assumptions.warmth = 0.5
+  yearly = [sending(:appeal, [1])]
+  thanked = life(plan, yearly, thank_gifts: true)
+  expect thanked.books == Books { raised: 500, spent: 10, contacts: 10, held_back: 10 }
+  expect thanked.interest == life(plan, yearly).interest
+}
+
+test "thanks can take the last place under the cap from the next ask" {
+  plan = Plan { ..willing_plan(), yearly_cap: 2 }
+  expect life(plan, [sending(:appeal, [1, 1])], thank_gifts: true).books
+    == Books { raised: 500, spent: 15, contacts: 20, held_back: 10 }
 }
