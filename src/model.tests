@@ -100,11 +100,20 @@ fn diary_of(plan: Plan, group: Group, calendar: Calendar, id: Int, percent: Int)
           if state == :lapsed { state = :one_time }
         }
 
-        signs_up = luck.roll(:starts_monthly, month, turn) < group.monthly_response * diary.interest
-        if mailing.send == :monthly_ask and signs_up { state = :monthly }
+        signs_up = mailing.send == :monthly_ask
+          and state == :one_time
+          and luck.roll(:starts_monthly, month, turn) < group.monthly_response * diary.interest
+        if signs_up { state = :monthly }
         is_thanks = mailing.send == :thank_you
         if gives or is_thanks { diary.interest += rates.warmth * (2.0 - diary.interest) }
         diary.interest *= max(1.0 - (if is_thanks { fatigue / 4.0 } else { fatigue }), 0.0)
+
+        if not calendar.thank_gifts or not (gives or signs_up) { continue }
+        roll = luck.roll(:opts_out, month, -1 - turn)
+        if diary.send(plan, group, month, plan.costs.thank_you, roll) {
+          diary.interest += rates.warmth * (2.0 - diary.interest)
+          diary.interest *= max(1.0 - fatigue / 4.0, 0.0)
+        }
       }
     }
 

@@ -89,6 +89,7 @@ pub fn any_plan(seed: Int) -> Plan {
     plan.fatigue_tests = List.filled_by(rng.between(1, 4), _ => choices[rng.below(choices.size)])
   }
 
+  for edit calendar in plan.calendars { calendar.thank_gifts = rng.chance(0.5) }
   plan
 }
 

@@ -107,6 +107,56 @@ test "a March appeal has the same luck, whatever else a calendar sends" {
   expect marches[0] == marches[1] and marches[0].all(raised => 0 < raised < 200 * 50)
 }
 
+test "a calendar's figures don't depend on whether its rivals thank gifts" (
+  seed: Int,
+  percent: Percent,
+) {
+  plan = any_plan(seed)
+  outcomes = simulate_plan(plan, percent).outcomes
+  for kept in 0..plan.calendars.size {
+    var changed = copy plan
+    for at, edit rival in changed.calendars {
+      if at != kept { rival.thank_gifts = not rival.thank_gifts }
+    }
+
+    expect simulate_plan(changed, percent).outcomes[kept] == outcomes[kept]
+  }
+}
+
+fn thanking_in_january(group: Group, sends: [plans.MailingKind]) -> Plan {
+  mailings = sends.map(send => sending(send, [1]))
+  calendars = [
+    Calendar { name: "Without", mailings },
+    Calendar { name: "With", mailings, thank_gifts: true },
+  ]
+  Plan { ..quiet_plan(group), calendars }
+}
+
+test "each thank-you for a yes is a new chance to opt out" {
+  group = Group {
+    ..quiet_group(),
+    supporters: 4000,
+    response: 1.0,
+    monthly_response: 1.0,
+    opt_out: 0.1,
+  }
+
+  plan = thanking_in_january(group, [:appeal, :appeal, :monthly_ask, :thank_you])
+
+  // Seven contacts should lose 2,087 people, give or take 32. If two shared a roll, it would be
+  // 1,874.
+  expect 1990 < simulate_plan(plan, 100).outcomes[1].months[0].opted_out < 2184
+}
+
+test "thanking a yes doesn't change who would opt out at the calendar's own mailings" (seed: Int) {
+  group = Group { ..quiet_group(), response: 1.0, opt_out: 0.3 }
+  plan = Plan { ..thanking_in_january(group, [:appeal, :thank_you, :appeal, :thank_you]), seed }
+
+  // The group is one person, whom the extra contacts may drive away but can never keep.
+  opted_out = simulate_plan(plan, 100).outcomes.map(outcome => outcome.months[0].opted_out)
+  expect opted_out[0] <= opted_out[1]
+}
+
 // Four equal differences are exactly two standard deviations, so rounding mustn't tip the balance.
 test "four supporters never give a clear lead, and five who all agree do" (gift: Amount) {
   supporters = each(1, 4, 5)
