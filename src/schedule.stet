@@ -13,6 +13,8 @@ pub type Schedule { due: List<List<MailingKind>>, pub readonly thank_gifts: Bool
 fn slot(month: Int, state: GivingState) -> Int { month % 12 * GivingState.all.size + Int(state) }
 
 pub fn Schedule.new(calendar: Calendar) -> Schedule {
+  claim result.thank_gifts == calendar.thank_gifts
+
   var due = List.filled(12 * GivingState.all.size, List<MailingKind>())
   for mailing in calendar.mailings {
     for state in GivingState.all {

@@ -88,6 +88,24 @@ spec fn Supporter.payment_since(self, earlier: Supporter) -> Int {
   if has_monthly_gift(earlier.state) and @state == :monthly { @monthly_gift.units } else { 0 }
 }
 
+// Whether they've started a monthly gift since they were `earlier`, in the same month.
+spec fn Supporter.has_signed_up(self, earlier: Supporter) -> Bool {
+  has_monthly_gift(@state) and not has_monthly_gift(earlier.state)
+}
+
+// The state that the month's mailing lists found them in, which is after any monthly payment.
+spec fn Supporter.listed_state(self, earlier: Supporter) -> GivingState {
+  if not has_monthly_gift(earlier.state) { return earlier.state }
+  if has_monthly_gift(@state) { @state } else { :lapsed }
+}
+
+// Whether they've had no more thank-yous since they were `earlier` than are `due`, and fewer only
+// because of an opt-out or their cap.
+spec fn Supporter.is_thanked(self, earlier: Supporter, due: Int, held_back: Int) -> Bool {
+  sent = @sent_since(earlier, :thank_you)
+  sent <= due and (@log.has_opted_out or due <= sent + held_back)
+}
+
 // Steps through one month, and returns what it brought in and cost.
 pub fn Supporter.live(edit self, month: Month, schedule: Schedule) -> Books {
   // After an opt-out, nothing is sent or paid for.
@@ -109,6 +127,16 @@ pub fn Supporter.live(edit self, month: Month, schedule: Schedule) -> Books {
     result.raised.units == @payment_since(old self) + gifts * @gift.units
   }
 
+  // They're due the calendar's own thank-yous, and if it thanks gifts, one for each of the month's
+  // gifts and one for a sign-up. A monthly payment brings none.
+  claim any gifts in 0..=@sent_since(old self, :appeal) {
+    own = schedule.mailings(month, @listed_state(old self)).count_of(:thank_you)
+    yeses = gifts + if @has_signed_up(old self) { 1 } else { 0 }
+    due = own + if schedule.thank_gifts { yeses } else { 0 }
+    result.raised.units == @payment_since(old self) + gifts * @gift.units
+      and @is_thanked(old self, due, result.held_back)
+  }
+
   // A gift that keeps them from lapsing is in the books.
   claim if @last_gift_month != old @last_gift_month {
     result.raised.units >= @payment_since(old self) + @gift.units
@@ -119,11 +147,15 @@ pub fn Supporter.live(edit self, month: Month, schedule: Schedule) -> Books {
   claim identical(@group, old @group) and identical(@plan, old @plan)
 
   // Nobody signs up without being asked, or returns without being sent an appeal.
-  claim if has_monthly_gift(@state) and not has_monthly_gift(old @state) {
-    @sent_since(old self, :monthly_ask) > 0
-  }
-
+  claim if @has_signed_up(old self) { @sent_since(old self, :monthly_ask) > 0 }
   claim if old @state == :lapsed and @state != :lapsed { @sent_since(old self, :appeal) > 0 }
+
+  // They're thanked for a yes only straight after the ask that they said it to, and so just once.
+  claim before Supporter.thank(_, _, _, _) {
+    last Supporter.answer returned true
+      and last Supporter.contact(_, kind, _, _, _) returned true
+      and kind is :appeal | :monthly_ask
+  }
 
   var books = Books {}
   @interest.settle(@plan.assumptions.recovery)
@@ -139,7 +171,7 @@ pub fn Supporter.live(edit self, month: Month, schedule: Schedule) -> Books {
   spec var gifts = 0
   for at, mailing in mailings {
     invariant is_extended(old @log.months, @log.months, month, books.contacts)
-    invariant if @last_gift_month != old @last_gift_month { gifts > 0 or @gift == 0 }
+    invariant if @last_gift_month != old @last_gift_month { gifts > 0 }
     invariant 0 <= gifts <= @sent_since(old self, :appeal)
     invariant books.raised.units == @payment_since(old self) + gifts * @gift.units
     invariant @gift == old @gift and @monthly_gift == old @monthly_gift
@@ -152,6 +184,11 @@ pub fn Supporter.live(edit self, month: Month, schedule: Schedule) -> Books {
     }
 
     invariant books.spent.units == bill(@log.kinds, @plan.costs) - bill(old @log.kinds, @plan.costs)
+    invariant {
+      yeses = gifts + if @has_signed_up(old self) { 1 } else { 0 }
+      due = mailings[..at].count_of(:thank_you) + if schedule.thank_gifts { yeses } else { 0 }
+      @is_thanked(old self, due, books.held_back)
+    }
 
     contact = contact_for(mailing)
 
@@ -159,9 +196,8 @@ pub fn Supporter.live(edit self, month: Month, schedule: Schedule) -> Books {
     repeats = mailings[..at].count(earlier => earlier == mailing)
     turn = repeats * Contact.all.size + Int(contact)
     if @contact(contact, month, turn, edit books) {
-      spec raised = books.raised
       said_yes = @answer(mailing, month, turn, edit books)
-      spec gifts += if books.raised == raised { 0 } else { 1 }
+      spec gifts += if said_yes and mailing == :appeal { 1 } else { 0 }
       @interest.fade(@fatigue * contact.tiring)  // An ask costs later, and not in its own answer.
       if said_yes and schedule.thank_gifts { @thank(month, turn, edit books) }
     }
@@ -236,6 +272,10 @@ fn Supporter.answer(
   turn: Int,
   edit books: Books,
 ) -> Bool {
+  // A yes to an appeal is a gift in the books, and one to a monthly ask is a new monthly gift.
+  claim books.raised == old books.raised + if result and mailing == :appeal { @gift } else { 0 }
+  claim (result and mailing != :appeal) == (old @state != :monthly and @state == :monthly)
+
   match mailing {
     :appeal => {
       rate = if @state == :lapsed { @group.lapsed_response } else { @group.response }
