@@ -13,7 +13,7 @@ write_plan() {
 {
   "yearly_cap": 366,
   "fatigue_tests": [200],
-  "costs": { "appeal": 1, "monthly_ask": 0, "thank_you": 0, "payment_reminder": 0 },
+  "costs": { "appeal": 1, "monthly_ask": 0, "thank_you": 0.5, "payment_reminder": 0 },
   "assumptions": { "spread": 0, "cancel": 0, "payment_failure": 0 },
   "groups": [$earlier_group{
     "name": "All", "supporters": $supporters, "starts_as": "monthly",
@@ -28,6 +28,8 @@ write_plan() {
 PLAN
 }
 
+with_thanks() { sed 's/"name": "Asking",/& "thank_gifts": true,/' plan.json; }
+
 expect_text() {
   grep -qF -- "$1" out || { echo "expected '$1', but got: $(tail -n 20 out)"; exit 1; }
 }
@@ -35,6 +37,9 @@ expect_text() {
 write_plan 10000000 12
 "$PROGRAM" --csv plan.json > out
 expect_text 'Asking,10,12,20000000000000.00,10000000.00,19999990000000.00,10000000,0,0,10000000,0,0,0,0'
+with_thanks > thanks.json
+"$PROGRAM" --csv thanks.json > out
+expect_text 'Asking,10,12,20000000000000.00,15000000.00,19999985000000.00,20000000,0,0,10000000,0,0,0,0'
 
 # Ten of them are now people who never give, so the mix saves their ten appeals each December.
 write_plan 9999990 12 '{
@@ -53,3 +58,8 @@ write_plan 1000 "$months"
 "$PROGRAM" plan.json > out
 expect_text '"Asking" wins by 3,659,996,340,000.00.'
 expect_text '"Asking" is dependable'
+
+# Thanking each gift takes half of those 366 places.
+with_thanks > thanks.json
+"$PROGRAM" thanks.json > out
+expect_text '"Asking" wins by 1,829,997,255,000.00.'
