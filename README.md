@@ -80,6 +80,18 @@ Try other seeds, and trust the switches that stay.
 With `--csv`, only the months are printed, with those of "Best mix" last. `--mix` can't be used with
 `--group`, and exits with 1 if the plan has its own calendar named "Best mix".
 
+## Thanking gifts
+A calendar with `thank_gifts` sends a thank-you for each yes, besides its own mailings:
+
+    { "name": "Quarterly", "thank_gifts": true, "mailings": [ … ] }
+
+A yes is a gift in answer to an appeal, even from a lapsed or a monthly giver, or a sign-up in answer
+to a monthly ask. Monthly payments, fixed payments and gifts from before year 1 aren't thanked.
+
+It costs, warms and tires as any thank-you does, and shows in the contacts and the mailing cost. Like
+any contact, it can prompt an opt-out, and isn't sent after one. **It also counts toward the yearly
+cap,** so under a tight cap it can be held back, or take the place of a later ask.
+
 ## The plan
 Start from a copy of [examples/river-trust.json](examples/river-trust.json). Rates run from 0 to 1,
 so 5% is 0.05. Amounts are in any one currency, up to 1,000,000. A setting is required unless it has
@@ -90,7 +102,7 @@ a default, and an unknown one is refused.
 | `yearly_cap` | the most contacts, of any kind, that a person gets in any twelve months: 0 to 366 | |
 | `costs` | the cost of one `appeal`, `monthly_ask`, `thank_you` and `payment_reminder` | |
 | `groups` | donor groups, with up to 10,000,000 supporters in all | |
-| `calendars` | two or more, each with a `name` and a list of `mailings` | |
+| `calendars` | two or more contact calendars | |
 | `assumptions` | rates that all groups share | see below |
 | `fatigue_tests` | percentages of every group's `fatigue` to try, besides 100 | 25, 50, 75, 125, 150, 200, 300, 400 |
 | `seed` | picks the invented supporters and their luck | 1 |
@@ -105,6 +117,11 @@ a default, and an unknown one is refused.
 | `opt_out` | the chance of opting out after a contact | |
 | `fatigue` | the share of their interest that each ask costs | |
 | `yearly_cap` | a cap for this group. The lower of the two caps holds | none |
+
+| In a calendar | Meaning | Default |
+|-|-|-|
+| `name`, `mailings` | what it's called, and a list of what it sends | |
+| `thank_gifts` | `true` or `false`: whether each gift or sign-up brings a thank-you | `false` |
 
 | In a mailing | Meaning | Default |
 |-|-|-|
@@ -130,7 +147,8 @@ multiplied by it, and their chances of opting out and canceling are divided by i
    the next month, and they lapse if it isn't fixed within three months.
 3. The month's mailings go out, except to those who have opted out or reached their cap. A one-time
    gift or a thank-you adds `warmth`. Each ask then takes the `fatigue` share of their interest, and
-   a thank-you or a reminder a quarter of that. A lapsed supporter who gives has returned.
+   a thank-you or a reminder a quarter of that. A lapsed supporter who gives has returned. With
+   `thank_gifts`, a yes is thanked once its ask has taken that share, and before their next mailing.
 4. A one-time giver who hasn't given for too long lapses.
 
 Every calendar meets the same people with the same luck. No new donors are recruited.
@@ -163,6 +181,11 @@ charity's data.
   gifts, are only tested.
 - **Sign-ups and returns.** Nobody starts a monthly gift unless they were sent a monthly ask that
   month, and no lapsed supporter returns unless they were sent an appeal.
+- **Thanking gifts.** Under `thank_gifts`, a supporter's month has no more thank-yous than the
+  calendar's own, plus one for each of their gifts to an appeal and one for a sign-up in that month.
+  Each added one comes straight after an ask that they said yes to. Without the setting, none is
+  added. They get them all, unless they've opted out or a cap held back a contact that month. What
+  those thank-yous do to interest and to opting out is only tested.
 - **Net income,** for a year or for all ten, is what was raised less what was spent, to the cent.
   Calendars are ranked by it.
 - **Dependable.** The plan's fatigue and every one of `fatigue_tests` are simulated, and they alone
@@ -193,6 +216,8 @@ they say that a percentage scales anyone's fatigue rightly, or who opts out, can
   compared with the plain version's, with `--group`, with `--mix` and with neither.
 - That another seed seldom overturns a lead that isn't marked close, even if it hangs on one major
   donor's gift, sign-up, cancellation, failed payment or opt-out.
+- That a calendar without `thank_gifts` has the figures that it had before there was such a setting,
+  and that a calendar's figures don't depend on whether its rivals have it.
 - That calendars get the same luck, and that the report is the same on any number of cores.
 - Reading a plan and the options, finding a group by its name, the exit codes, and that the largest
   plans run.
