@@ -53,6 +53,13 @@ pub fn simulate_plan(plan: Plan, percent: Percent, scope: Scope = whole_plan) ->
       covers(outcome, plan, percent, lineup.mix, at, first, first + part_start(count, done))
     }
 
+    spec middle = first + part_start(count, done)
+    spec end = first + part_start(count, done + 1)
+    prove first <= middle <= end
+    prove every at, outcome in part.outcomes {
+      covers(outcome, plan, percent, lineup.mix, at, middle, end)
+    }
+
     whole.add(part)
   }
 
