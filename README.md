@@ -184,8 +184,8 @@ charity's data.
 - **Thanking gifts.** Under `thank_gifts`, a supporter's month has no more thank-yous than the
   calendar's own, plus one for each of their gifts to an appeal and one for a sign-up in that month.
   Each added one comes straight after an ask that they said yes to. Without the setting, none is
-  added. They get them all, unless they've opted out or a cap held back a contact that month. What
-  those thank-yous do to interest and to opting out is only tested.
+  added. They get them all, unless they've opted out or a cap held back a contact that month. That a
+  gift of 0 gets one, and what these thank-yous do to interest and to opting out, are only tested.
 - **Net income,** for a year or for all ten, is what was raised less what was spent, to the cent.
   Calendars are ranked by it.
 - **Dependable.** The plan's fatigue and every one of `fatigue_tests` are simulated, and they alone
