@@ -39,7 +39,8 @@ Luck is estimated from the invented supporters, and from reruns of each group of
 misses an event that's too rare to turn up in either. Larger groups aren't rerun. **If your income
 hangs on a few rare, large gifts, split that group into groups of 1,000 or fewer.** With 5,000
 prospects and one expected gift, never asking was dependable on 16 seeds in 30, and on none once
-they were split into five.
+they were split into five. Splitting can't help with a gift that's unlikely to come even once in the
+ten years, so judge such prospects by hand.
 
 Results shift with the seed, and less so with more supporters. On four cores, the example takes a
 second or two, and under a minute with a million supporters.
@@ -158,54 +159,52 @@ charity's data.
 
 ## What's proved, and what's tested
 **Proved,** for every plan and every run that finishes:
-- **Opting out.** Once a supporter has opted out, they stay opted out, their log takes no more
-  contacts, and no later month counts a contact to them or a mailing cost.
-- **Caps.** Every contact that's counted for a supporter is in their log, and no twelve months in a
-  row count more than the lower of the charity's cap and their group's.
-- **Nobody is lost or counted twice.** Each figure in each month of a calendar's results is the total
-  over just the plan's supporters, or the one group's, each once and in their own group. The four
-  giving states are never negative, and add up to that headcount. Every calendar starts from the
-  same people.
+- **Opting out.** Someone who opts out stays opted out, is never contacted again, and costs nothing
+  in any later month.
+- **Caps.** In any twelve months in a row, nobody gets more contacts than the lower of the charity's
+  cap and their group's.
+- **Nobody is lost or counted twice.** Every monthly figure counts each supporter once, in their own
+  group. The four giving states are never negative, and add up to the number of supporters. Every
+  calendar starts from the same people.
 - **The groups add up** to the whole plan, in each figure of every month, under every calendar and
-  any fatigue. That a group's reruns are the ones it has in the whole plan is only tested.
+  any fatigue.
 - **The mix.** It starts from the calendar that nets the most. A group switches if, and only if, some
-  calendar beats that one there by more than the estimate of luck, and takes the best that does.
-  Ties go to the first. Under the mix, each group has just the figures that it has under its chosen
-  calendar, at any fatigue. If any group switches, the mix nets more than every single calendar,
-  with fatigue as assumed.
+  calendar beats that one there by more than luck, and takes the best that does. Ties go to the
+  first. Under the mix, each group has just the figures that it has under its chosen calendar, at
+  any fatigue. If any group switches, the mix nets more than every single calendar, with fatigue as
+  assumed.
 - **Costs.** A month's spending is the plan's price for each contact that was sent, to the cent.
-  Which mailings a calendar makes due is only tested.
-- **Gifts.** A supporter's month raises one monthly payment if their monthly gift was there at its
-  start and is in good standing at its end, and none otherwise. The rest is their one-time gift, at
-  most once for each appeal that was sent to them. Which appeals they answer, and the size of their
-  gifts, are only tested.
+- **Gifts.** A monthly gift is paid once in a month if it was there at the month's start and is in
+  good standing at its end, and otherwise not at all. All other income is one-time gifts, at most
+  one for each appeal that was sent.
 - **Sign-ups and returns.** Nobody starts a monthly gift unless they were sent a monthly ask that
   month, and no lapsed supporter returns unless they were sent an appeal.
-- **Thanking gifts.** Under `thank_gifts`, a supporter's month has no more thank-yous than the
-  calendar's own, plus one for each of their gifts to an appeal and one for a sign-up in that month.
-  Each added one comes straight after an ask that they said yes to. Without the setting, none is
-  added. They get them all, unless they've opted out or a cap held back a contact that month. That a
-  gift of 0 gets one, and what these thank-yous do to interest and to opting out, are only tested.
+- **Thanking gifts.** Each thank-you that `thank_gifts` adds comes straight after an ask that the
+  person said yes to, and no yes is thanked twice. Without the setting, none is added. Every yes is
+  thanked, unless the person has opted out or a contact to them is counted as "Held back" that month.
+  That a gift of 0 is thanked is only tested.
 - **Net income,** for a year or for all ten, is what was raised less what was spent, to the cent.
   Calendars are ranked by it.
-- **Dependable.** The plan's fatigue and every one of `fatigue_tests` are simulated, and they alone
-  are the tests. A plan is refused unless one of them differs from 100%. A calendar is judged
-  dependable if, and only if, some group's fatigue is above 0, its net income is strictly the
-  highest in every test, and no lead is close. A lead is close just when the estimate of luck covers
-  its margin over some rival. That estimate is only tested.
-- **Untested fatigue.** If every group's fatigue is 0, the verdict's second and last sentence says
-  so, and that no calendar is dependable. If only some groups' is, it has a line that names each.
-  The place of those lines, and that no other group gets one, are only tested.
-- **Tipping points.** One is found on a side if, and only if, there's a winner as assumed and it
-  doesn't lead some test on that side. It's two simulations one percent apart, each run under the
-  fatigue that it names, and the winner leads only in the nearer. It lies no further out than the
-  nearest such test, but the winner may also lose at a nearer percentage that wasn't tried. The
-  report's sentence for it gives that side and that percentage, and a later line calls it rough.
+- **Dependable.** The tests are the plan's own fatigue and all of `fatigue_tests`, and at least one
+  differs from 100%. A calendar is dependable if, and only if, some group's fatigue is above 0, and
+  it nets more than every rival in every test, by more than luck.
+- **Untested fatigue.** If every group's fatigue is 0, the verdict ends by saying so, and that no
+  calendar is dependable. If only some groups' is, it names each of them.
+- **Tipping points.** If there's a winner, and it loses or ties a test at a lower fatigue, the verdict
+  gives a percentage at which it no longer wins, and calls that rough. It still wins one percent
+  nearer to 100, and in every test that's nearer. The same goes for a higher fatigue. It may also
+  lose at a nearer percentage that wasn't tried.
 
 With `--group`, "some group" and "every group" above mean that group alone.
 
-The proofs stop at the printing, apart from the verdict's sentences that are named above. Nor do
-they say that a percentage scales anyone's fatigue rightly, or who opts out, cancels or lapses when.
+**What those proofs leave out,** and so rests on the tests below:
+- That a calendar's appeals and monthly asks go out at all, that each mailing goes to the right
+  people in the right months, and that "Held back" counts just the contacts that a cap stopped.
+- Who gives and how much, who opts out, cancels or lapses, and what any contact does to interest.
+- That a fatigue test scales anyone's fatigue rightly.
+- The estimate of luck, including the reruns. "More than luck" means more than that estimate.
+- That the command runs what its options ask for, and prints the results rightly. Of the report,
+  only the sentences on untested fatigue and the tipping points' percentages are proved.
 
 **Only tested:**
 - The amounts, the moves between states, the changes in interest, and whether a lead is close. They
@@ -215,7 +214,9 @@ they say that a percentage scales anyone's fatigue rightly, or who opts out, can
 - The report and the CSV. Every figure and verdict that the command prints for such plans is
   compared with the plain version's, with `--group`, with `--mix` and with neither.
 - That another seed seldom overturns a lead that isn't marked close, even if it hangs on one major
-  donor's gift, sign-up, cancellation, failed payment or opt-out.
+  donor's gift, sign-up, cancellation, failed payment or opt-out. That's tried on groups of up to
+  1,500, with an event that's expected 0.3 to 2 times in ten years. It can fail for a rarer event or
+  a larger group, as [REVIEWS.md](REVIEWS.md) shows.
 - That a calendar without `thank_gifts` has the figures that it had before there was such a setting,
   and that a calendar's figures don't depend on whether its rivals have it.
 - That calendars get the same luck, and that the report is the same on any number of cores.
