@@ -63,3 +63,38 @@ test "a reader that goes away ends the tool with 141" with scenarios {
     expect process.wait_for_exit(1m) == 141
   })
 }
+
+fn plan_with_mailing(mailing: Str) -> Text {
+  """
+    \{ "yearly_cap": 14, "fatigue_tests": [50, 200],
+      "costs": \{ "appeal": 0.85, "monthly_ask": 1.4, "thank_you": 0.6, "payment_reminder": 1.0 },
+      "groups": [\{
+        "name": "Donors", "supporters": 50, "gift": 35, "monthly_gift": 0, "response": 0.07,
+        "lapsed_response": 0.025, "monthly_response": 0, "opt_out": 0, "fatigue": 0.05 }],
+      "calendars": [
+        \{ "name": "Quarterly", "mailings": [{mailing}] },
+        \{ "name": "December", "mailings": [\{ "send": "appeal", "months": [12] }] }] }
+    """
+}
+
+test "an empty `to` or `months` exits with 1, and is named" with scenarios {
+  (mailing, complaint) = each(
+    (
+      `{ "send": "appeal", "months": [3, 6, 9, 12], "to": [] }`,
+      `"calendars[0].mailings[0].to": can't be empty, so leave it out to send to everyone`,
+    ),
+    (`{ "send": "appeal", "months": [] }`, `"calendars[0].mailings[0].months": can't be empty`),
+  )
+  with_tool(() => {
+    write_file("plan.json", plan_with_mailing(mailing))
+    expect run_command("plan.json")
+      == CommandResult { exit_code: 1, stderr: "goodwill: plan.json: {complaint}\n" }
+  })
+}
+
+test "an empty `mailings` is allowed" with scenarios {
+  with_tool(() => {
+    write_file("plan.json", plan_with_mailing(""))
+    expect run_command("plan.json").exit_code == 0
+  })
+}
