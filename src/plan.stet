@@ -103,6 +103,15 @@ pub fn read(source: [u8]) -> Plan {
     any percent in result.fatigue_tests { percent != as_assumed }
   }
 
+  // No mailing is dropped without a word: each has a month to go out in, and someone to go to.
+  claim if succeeds {
+    every calendar in result.calendars {
+      every mailing in calendar.mailings {
+        mailing.months.size > 0 and any state: GivingState { mailing.goes_to(state) }
+      }
+    }
+  }
+
   plan = json.decode_strict<Plan>(source) catch e { fail InvalidPlan { message: "{e}" } }
   if plan.problem() is some(message) { fail InvalidPlan { message } }
   plan
