@@ -121,14 +121,14 @@ a default, and an unknown one is refused.
 
 | In a calendar | Meaning | Default |
 |-|-|-|
-| `name`, `mailings` | what it's called, and a list of what it sends | |
+| `name`, `mailings` | what it's called, and a list of what it sends, which may be empty | |
 | `thank_gifts` | `true` or `false`: whether each gift or sign-up brings a thank-you | `false` |
 
 | In a mailing | Meaning | Default |
 |-|-|-|
 | `send` | `appeal`, `monthly_ask` or `thank_you` | |
-| `months` | 1 to 12, repeated every year. List a month twice to send it twice | |
-| `to` | the giving states that get it. Not for a `monthly_ask`, which goes to one-time givers | all |
+| `months` | 1 to 12, repeated every year. List a month twice to send it twice. Can't be empty | |
+| `to` | the giving states that get it. Not for a `monthly_ask`, which goes to one-time givers. Can't be empty | all |
 
 | In `assumptions` | Meaning | Default |
 |-|-|-|
@@ -188,6 +188,7 @@ charity's data.
 - **Dependable.** The tests are the plan's own fatigue and all of `fatigue_tests`, and at least one
   differs from 100%. A calendar is dependable if, and only if, some group's fatigue is above 0, and
   it nets more than every rival in every test, by more than luck.
+- **Empty mailings.** A plan is accepted only if each mailing has a month and a giving state to go to.
 - **Untested fatigue.** If every group's fatigue is 0, the verdict ends by saying so, and that no
   calendar is dependable. If only some groups' is, it names each of them.
 - **Tipping points.** If there's a winner, and it loses or ties a test at a lower fatigue, the verdict

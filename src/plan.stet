@@ -55,7 +55,12 @@ pub data Assumptions {
 pub data Costs { appeal: Amount, monthly_ask: Amount, thank_you: Amount, payment_reminder: Amount }
 
 // A month that's listed twice gets the mailing twice.
-pub data Mailing { send: MailingKind, months: List<MonthOfYear>, to: List<GivingState>? = none }
+type Months = List<MonthOfYear> where it.size > 0, "can't be empty"
+
+type Audience = List<GivingState>
+  where it.size > 0, "can't be empty, so leave it out to send to everyone"
+
+pub data Mailing { send: MailingKind, months: Months, to: Audience? = none }
   where send != :monthly_ask or to is none,
     "a monthly_ask is for one-time givers, so it takes no `to`"
 

@@ -38,5 +38,5 @@ pub fn quiet_plan(group: Group) -> Plan {
 pub fn sending(send: MailingKind, months: [MonthOfYear]) -> Mailing { Mailing { send, months } }
 
 pub fn appeals(name: Str, months: [MonthOfYear]) -> Calendar {
-  Calendar { name, mailings: [sending(:appeal, months)] }
+  Calendar { name, mailings: if months.is_empty() { [] } else { [sending(:appeal, months)] } }
 }
