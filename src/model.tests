@@ -143,7 +143,7 @@ pub data PlainMonth {
 }
 
 // `nets` has the cents that each supporter brought in.
-pub data PlainOutcome { months: List<PlainMonth>, nets: List<Int> }
+pub data PlainOutcome { months: List<PlainMonth>, nets: List<Int>, worn_out_in_year_10: Int }
 
 // For each calendar that's compared, what it sends to each group. A mix comes last.
 fn sendings(plan: Plan, mix: List<Int>?) -> List<List<Calendar>> {
@@ -154,12 +154,14 @@ fn sendings(plan: Plan, mix: List<Int>?) -> List<List<Calendar>> {
 
 fn plain_outcome(plan: Plan, sent_to: [Calendar], percent: Int, only: Int?) -> PlainOutcome {
   var months = List.filled(120, PlainMonth {}), nets = List<Int>(), id = -1
+  var worn_out_in_year_10 = 0
   for at, group in plan.groups {
     for _ in 0..group.supporters {
       id += 1
       if only is not none and only != at { continue }
       diary = diary_of(plan, group, sent_to[at], id, percent)
       nets.push(diary.net())
+      if diary.worn_out[108..].has(true) { worn_out_in_year_10 += 1 }
       for gift in diary.gifts { months[gift.month].raised += gift.cents }
       for month in diary.held_back { months[month].held_back += 1 }
       for sent in diary.contacts {
@@ -175,7 +177,7 @@ fn plain_outcome(plan: Plan, sent_to: [Calendar], percent: Int, only: Int?) -> P
     }
   }
 
-  PlainOutcome { months, nets }
+  PlainOutcome { months, nets, worn_out_in_year_10 }
 }
 
 // Every calendar, under one fatigue assumption. `only` is the one group that counts, if any.

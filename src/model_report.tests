@@ -59,7 +59,7 @@ fn supporter_rows(assumed: PlainTrial) -> List<Text> {
       monthly,
       lapsed,
       end.opted_out,
-      end.worn_out,
+      outcome.worn_out_in_year_10,
       outcome.months.sum(month => month.contacts),
       outcome.months.sum(month => month.held_back),
     ]
