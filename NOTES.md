@@ -12,7 +12,8 @@
    plan and seed always give the same report.
 7. The report never leaves its reader thinking that a group's fatigue was tested when it wasn't.
 8. The groups add up to the whole plan, to the cent and the person, in every month, calendar and
-   fatigue test. A group that's shown alone has the people and luck that it has in the whole plan.
+   fatigue test, and so do their "Worn out" counts. A group that's shown alone has the people and luck
+   that it has in the whole plan.
 9. Under "Best mix", each group has exactly the results that it has under its chosen calendar.
 10. With fatigue as assumed, "Best mix" nets more than every single calendar.
 11. Each thank-you that `thank_gifts` adds answers one yes from that person in that month, and no yes

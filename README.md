@@ -10,7 +10,8 @@ and who's left, and then how wrong your fatigue assumption must be to change the
     out/goodwill --group "Loyal donors" examples/river-trust.json    # one group alone
     out/goodwill --mix examples/river-trust.json    # a calendar for each group
 
-The CSV has no byte-order mark, so import it as UTF-8.
+The CSV has no byte-order mark, so import it as UTF-8. Its `worn_out` is each month's own count. The
+report's "Worn out" counts, once each, everyone who's worn out at the end of any month of year 10.
 
 The winner is the calendar with the highest net income over the ten years. Nothing is discounted,
 and no value is put on the supporters who remain afterward.
@@ -166,8 +167,10 @@ charity's data.
 - **Nobody is lost or counted twice.** Every monthly figure counts each supporter once, in their own
   group. The four giving states are never negative, and add up to the number of supporters. Every
   calendar starts from the same people.
-- **The groups add up** to the whole plan, in each figure of every month, under every calendar and
-  any fatigue.
+- **The groups add up** to the whole plan, in each figure of every month and in "Worn out", under
+  every calendar and any fatigue.
+- **Worn out.** The count for year 10 has everyone who's worn out at the end of any of its months,
+  once each, and nobody else.
 - **The mix.** It starts from the calendar that nets the most. A group switches if, and only if, some
   calendar beats that one there by more than luck, and takes the best that does. Ties go to the
   first. Under the mix, each group has just the figures that it has under its chosen calendar, at

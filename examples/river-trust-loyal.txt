@@ -6,11 +6,12 @@ Quarterly      516,493.20    104,416.55  412,076.65      60,529.76       31,872.
 Year end only  188,451.24     34,483.25  153,967.99      13,717.22       13,089.97
 
 SUPPORTERS     Remaining  Monthly  Lapsed  Opted out  Worn out  Contacts  Held back
-Every month          742       37   1,758      1,068     2,221   245,960          1
+Every month          742       37   1,758      1,068     2,292   245,960          1
 Quarterly            667       72   1,833        317       317   122,778          0
 Year end only        239       53   2,261         81        81    40,665          0
 People are counted at the end of year 10. Remaining: not lapsed, so it includes Monthly.
-Worn out: opted out, or under half their first interest. Held back: contacts that a cap stopped.
+Worn out: opted out, or under half their first interest in any month of year 10.
+Held back: contacts that a cap stopped.
 
 NET INCOME BY FATIGUE   Every month   Quarterly  Year end only               Leader
 25% of assumed         1,664,446.76  642,547.58     181,398.86          Every month

@@ -13,12 +13,13 @@ Year end only  1,696,646.24    133,319.20  1,563,327.04     254,050.40       79,
 Best mix       2,519,213.93    454,862.30  2,064,351.63     423,976.69       94,554.27
 
 SUPPORTERS     Remaining  Monthly  Lapsed  Opted out  Worn out  Contacts  Held back
-Every month        1,389      111   8,611      6,157     9,506   789,906     26,570
-Quarterly          1,632      306   8,368      2,063     3,456   447,998          0
+Every month        1,389      111   8,611      6,157     9,690   789,906     26,570
+Quarterly          1,632      306   8,368      2,063     3,541   447,998          0
 Year end only        947      414   9,053        552       552   161,099          0
-Best mix           1,754      396   8,246      2,677     5,108   531,183          1
+Best mix           1,754      396   8,246      2,677     5,258   531,183          1
 People are counted at the end of year 10. Remaining: not lapsed, so it includes Monthly.
-Worn out: opted out, or under half their first interest. Held back: contacts that a cap stopped.
+Worn out: opted out, or under half their first interest in any month of year 10.
+Held back: contacts that a cap stopped.
 
 NET INCOME BY FATIGUE   Every month     Quarterly  Year end only      Best mix         Leader
 25% of assumed         3,186,966.75  2,236,869.16   1,710,482.16  3,295,974.71       Best mix

@@ -98,10 +98,11 @@ test "--group reports on that group alone, in the plan's spelling" with scenario
 
     SUPPORTERS     Remaining  Monthly  Lapsed  Opted out  Worn out  Contacts  Held back
     Quarterly             17        0      23          5         5     1,959          0
-    Every month           20        0      20         13        29     3,409        664
+    Every month           20        0      20         13        31     3,409        664
     Year end only          8        0      32          2         2       525          0
     People are counted at the end of year 10. Remaining: not lapsed, so it includes Monthly.
-    Worn out: opted out, or under half their first interest. Held back: contacts that a cap stopped.
+    Worn out: opted out, or under half their first interest in any month of year 10.
+    Held back: contacts that a cap stopped.
 
     NET INCOME BY FATIGUE  Quarterly  Every month  Year end only               Leader
     50% of assumed         14,053.92    29,562.38       2,989.64          Every month
@@ -141,7 +142,8 @@ test "nothing is dependable for a group whose own fatigue is 0" with scenarios {
     Every month          1        0       2          2         2       169          0
     Quarterly            2        0       1          0         0       179          0
     People are counted at the end of year 10. Remaining: not lapsed, so it includes Monthly.
-    Worn out: opted out, or under half their first interest. Held back: contacts that a cap stopped.
+    Worn out: opted out, or under half their first interest in any month of year 10.
+    Held back: contacts that a cap stopped.
 
     NET INCOME BY FATIGUE  Every month  Quarterly               Leader
     50% of assumed           18,914.17  10,434.22  Every month (close)
@@ -194,11 +196,12 @@ test "--mix switches only the group that gains by more than luck" with scenarios
 
     SUPPORTERS     Remaining  Monthly  Lapsed  Opted out  Worn out  Contacts  Held back
     Quarterly             33        0     117         19        58     6,546          0
-    Every month           28        0     122         71       139    12,691        664
+    Every month           28        0     122         71       141    12,691        664
     Year end only         11        0     139          5         5     1,752          0
-    Best mix              28        0     122         43        89     8,910        664
+    Best mix              28        0     122         43        91     8,910        664
     People are counted at the end of year 10. Remaining: not lapsed, so it includes Monthly.
-    Worn out: opted out, or under half their first interest. Held back: contacts that a cap stopped.
+    Worn out: opted out, or under half their first interest in any month of year 10.
+    Held back: contacts that a cap stopped.
 
     NET INCOME BY FATIGUE  Quarterly  Every month  Year end only   Best mix            Leader
     50% of assumed         15,016.32    30,874.75       2,943.18  34,213.32          Best mix
@@ -240,7 +243,8 @@ test "a tie goes to the first calendar, and the mix's verdict names an untested 
     Every month            27        0      33         21        35     5,185        532
     Best mix               26        0      34          6         6     2,983        532
     People are counted at the end of year 10. Remaining: not lapsed, so it includes Monthly.
-    Worn out: opted out, or under half their first interest. Held back: contacts that a cap stopped.
+    Worn out: opted out, or under half their first interest in any month of year 10.
+    Held back: contacts that a cap stopped.
 
     NET INCOME BY FATIGUE  Year end only  Twelve appeals  Every month   Best mix    Leader
     50% of assumed              1,417.60       32,620.88    32,620.88  34,497.02  Best mix
@@ -278,7 +282,8 @@ test "there's no mix if no group switches" with scenarios {
     Year end only          7        0      33          1         1       494          0
     Quarterly             11        0      29          5        10     1,838          0
     People are counted at the end of year 10. Remaining: not lapsed, so it includes Monthly.
-    Worn out: opted out, or under half their first interest. Held back: contacts that a cap stopped.
+    Worn out: opted out, or under half their first interest in any month of year 10.
+    Held back: contacts that a cap stopped.
 
     NET INCOME BY FATIGUE  Year end only  Quarterly     Leader
     50% of assumed              1,235.27   7,454.44  Quarterly

@@ -191,7 +191,7 @@ fn expect_report(report: Str, plan: Plan, only: Int? = none, mix: List<Int>? = n
   in_group = if only is some(at) { " in \"Group {at}\"" } else { "" }
   expect sections[0] == ["Ten years of {count} invented supporters{in_group} (seed {plan.seed})"]
   expect sections[1] == income_rows(assumed)
-  expect sections[2][..sections[2].size - 2] == supporter_rows(assumed)  // A legend follows.
+  expect sections[2][..sections[2].size - 3] == supporter_rows(assumed)  // A legend follows.
 
   var percents = plan.fatigue_tests.map(percent => Int(percent)) + [100]
   percents.sort()

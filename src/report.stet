@@ -84,7 +84,7 @@ fn supporter_table(names: [Text], outcomes: [Outcome]) -> Text {
       end.census.monthly,
       end.census.lapsed,
       end.opted_out,
-      end.worn_out,
+      end.worn_out_this_year,
       books.contacts,
       books.held_back,
     ]
@@ -95,7 +95,8 @@ fn supporter_table(names: [Text], outcomes: [Outcome]) -> Text {
 
   legend = """
     People are counted at the end of year 10. Remaining: not lapsed, so it includes Monthly.
-    Worn out: opted out, or under half their first interest. Held back: contacts that a cap stopped.
+    Worn out: opted out, or under half their first interest in any month of year 10.
+    Held back: contacts that a cap stopped.
     """
   "{lay_out(rows)}{legend}\n"
 }

@@ -24,6 +24,7 @@ pub type Supporter {
   pub readonly state: GivingState,
   pub readonly interest: Interest,
   pub readonly log: ContactLog,
+  pub readonly was_worn_out_this_year: Bool = false,  // at the end of any of its months so far
 }
 
 // The same id gives the same person, whichever calendar they then meet.
@@ -142,6 +143,10 @@ pub fn Supporter.live(edit self, month: Month, schedule: Schedule) -> Books {
     result.raised.units >= @payment_since(old self) + @gift.units
   }
 
+  // Being worn out is remembered for the rest of the year, and no longer.
+  claim @was_worn_out_this_year
+    == (@is_worn_out() or (month % 12 > 0 and old @was_worn_out_this_year))
+
   // They stay the same person, in the same group.
   claim @gift == old @gift and @monthly_gift == old @monthly_gift and @luck == old @luck
   claim identical(@group, old @group) and identical(@plan, old @plan)
@@ -206,6 +211,8 @@ pub fn Supporter.live(edit self, month: Month, schedule: Schedule) -> Books {
   if @state == :one_time and month - @last_gift_month >= @plan.assumptions.lapse_after_months {
     @state = :lapsed
   }
+
+  @was_worn_out_this_year = @is_worn_out() or (month % 12 > 0 and @was_worn_out_this_year)
 
   prove books.raised.units == @payment_since(old self) + gifts * @gift.units
   books

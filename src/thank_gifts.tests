@@ -77,7 +77,8 @@ test "each gift adds a contact and its cost" with scenarios {
     Year end                     10        0       0          0         0       100          0
     Year end with thanks         10        0       0          0         0       200          0
     People are counted at the end of year 10. Remaining: not lapsed, so it includes Monthly.
-    Worn out: opted out, or under half their first interest. Held back: contacts that a cap stopped.
+    Worn out: opted out, or under half their first interest in any month of year 10.
+    Held back: contacts that a cap stopped.
 
     NET INCOME BY FATIGUE  Year end  Year end with thanks    Leader
     50% of assumed         1,915.00              1,855.00  Year end
@@ -104,7 +105,8 @@ test "a sign-up is thanked, and its payments aren't" with scenarios {
     Spring ask                     10       10       0          0         0        10          0
     Spring ask with thanks         10       10       0          0         0        20          0
     People are counted at the end of year 10. Remaining: not lapsed, so it includes Monthly.
-    Worn out: opted out, or under half their first interest. Held back: contacts that a cap stopped.
+    Worn out: opted out, or under half their first interest in any month of year 10.
+    Held back: contacts that a cap stopped.
 
     NET INCOME BY FATIGUE  Spring ask  Spring ask with thanks      Leader
     50% of assumed          13,786.00               13,780.00  Spring ask
@@ -136,7 +138,8 @@ test "fixing a failed payment isn't thanked" with scenarios {
     Year end                      0        0      30          0         0       394          0
     Year end with thanks          0        0      30          0         0       394          0
     People are counted at the end of year 10. Remaining: not lapsed, so it includes Monthly.
-    Worn out: opted out, or under half their first interest. Held back: contacts that a cap stopped.
+    Worn out: opted out, or under half their first interest in any month of year 10.
+    Held back: contacts that a cap stopped.
 
     NET INCOME BY FATIGUE  Year end  Year end with thanks  Leader
     50% of assumed         5,040.45              5,040.45   (tie)
@@ -171,11 +174,12 @@ test "thanks at once are compared with none, and with thanks in a fixed month" w
     Thanks at once     28,832.80      4,905.40   23,927.40       3,949.70        1,151.75
 
     SUPPORTERS         Remaining  Monthly  Lapsed  Opted out  Worn out  Contacts  Held back
-    Quarterly                 27        5      93          0        24     5,261          0
+    Quarterly                 27        5      93          0        26     5,261          0
     Thanks in January         29        6      91          0        23     5,828          0
     Thanks at once            28        5      92          0        24     5,577          0
     People are counted at the end of year 10. Remaining: not lapsed, so it includes Monthly.
-    Worn out: opted out, or under half their first interest. Held back: contacts that a cap stopped.
+    Worn out: opted out, or under half their first interest in any month of year 10.
+    Held back: contacts that a cap stopped.
 
     NET INCOME BY FATIGUE  Quarterly  Thanks in January  Thanks at once                     Leader
     50% of assumed         32,244.80          34,048.83       33,317.59  Thanks in January (close)
@@ -226,7 +230,8 @@ test "a lapsed supporter's gift is thanked" with scenarios {
     Twice a year                     16        0      24          0         0       800          0
     Twice a year with thanks         17        0      23          0         0       901          0
     People are counted at the end of year 10. Remaining: not lapsed, so it includes Monthly.
-    Worn out: opted out, or under half their first interest. Held back: contacts that a cap stopped.
+    Worn out: opted out, or under half their first interest in any month of year 10.
+    Held back: contacts that a cap stopped.
 
     NET INCOME BY FATIGUE  Twice a year  Twice a year with thanks                            Leader
     50% of assumed             3,660.73                  3,986.65  Twice a year with thanks (close)

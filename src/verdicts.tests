@@ -53,7 +53,8 @@ test "a winner isn't dependable if every group's fatigue is 0" with scenarios {
     Often              34        0      16          8         8     2,822          0
     Once                7        0      43          1         1       493          0
     People are counted at the end of year 10. Remaining: not lapsed, so it includes Monthly.
-    Worn out: opted out, or under half their first interest. Held back: contacts that a cap stopped.
+    Worn out: opted out, or under half their first interest in any month of year 10.
+    Held back: contacts that a cap stopped.
 
     NET INCOME BY FATIGUE      Often    Once  Leader
     50% of assumed         18,453.28  736.62   Often
@@ -79,7 +80,8 @@ test "a tie says so too if every group's fatigue is 0" with scenarios {
     Often               6        0       4          2         2       584          0
     Same                6        0       4          2         2       584          0
     People are counted at the end of year 10. Remaining: not lapsed, so it includes Monthly.
-    Worn out: opted out, or under half their first interest. Held back: contacts that a cap stopped.
+    Worn out: opted out, or under half their first interest in any month of year 10.
+    Held back: contacts that a cap stopped.
 
     NET INCOME BY FATIGUE     Often      Same  Leader
     As assumed             3,167.09  3,167.09   (tie)
@@ -108,7 +110,8 @@ test "each group whose fatigue is exactly 0 is named, in the plan's order" with 
     Often              39        0      21         10        10     3,324          0
     Once                9        0      51          1         1       593          0
     People are counted at the end of year 10. Remaining: not lapsed, so it includes Monthly.
-    Worn out: opted out, or under half their first interest. Held back: contacts that a cap stopped.
+    Worn out: opted out, or under half their first interest in any month of year 10.
+    Held back: contacts that a cap stopped.
 
     NET INCOME BY FATIGUE      Often    Once  Leader
     50% of assumed         20,784.77  971.82   Often
@@ -138,7 +141,8 @@ test "such a group is named after a tie too" with scenarios {
     Often               4        0       8          2         9       704          0
     Same                4        0       8          2         9       704          0
     People are counted at the end of year 10. Remaining: not lapsed, so it includes Monthly.
-    Worn out: opted out, or under half their first interest. Held back: contacts that a cap stopped.
+    Worn out: opted out, or under half their first interest in any month of year 10.
+    Held back: contacts that a cap stopped.
 
     NET INCOME BY FATIGUE     Often      Same  Leader
     As assumed             1,909.57  1,909.57   (tie)
@@ -164,7 +168,8 @@ test "a plan in which everyone tires gets no warning" with scenarios {
     Often              30        0      20          9         9     2,785          0
     Once                7        0      43          1         1       493          0
     People are counted at the end of year 10. Remaining: not lapsed, so it includes Monthly.
-    Worn out: opted out, or under half their first interest. Held back: contacts that a cap stopped.
+    Worn out: opted out, or under half their first interest in any month of year 10.
+    Held back: contacts that a cap stopped.
 
     NET INCOME BY FATIGUE      Often    Once  Leader
     50% of assumed         16,337.37  736.62   Often
@@ -192,7 +197,8 @@ test "a tipping point is called rough" with scenarios {
     Often               3        0      37         16        40     2,064          0
     Once                2        0      38          2        15       390          0
     People are counted at the end of year 10. Remaining: not lapsed, so it includes Monthly.
-    Worn out: opted out, or under half their first interest. Held back: contacts that a cap stopped.
+    Worn out: opted out, or under half their first interest in any month of year 10.
+    Held back: contacts that a cap stopped.
 
     NET INCOME BY FATIGUE     Often    Once         Leader
     25% of assumed         6,024.87  512.69          Often
@@ -222,7 +228,8 @@ test "that comes after both sides, and an untested group comes last" with scenar
     Often               1        0      40         23        40     1,889          0
     Once                3        0      38          2        37       400          0
     People are counted at the end of year 10. Remaining: not lapsed, so it includes Monthly.
-    Worn out: opted out, or under half their first interest. Held back: contacts that a cap stopped.
+    Worn out: opted out, or under half their first interest in any month of year 10.
+    Held back: contacts that a cap stopped.
 
     NET INCOME BY FATIGUE     Often    Once        Leader
     25% of assumed         3,838.34  393.53         Often
