@@ -256,6 +256,7 @@ test "a tie goes to the first calendar, and the mix's verdict names an untested 
     It still wins if fatigue is 50% lower, the furthest tested.
     It still wins if fatigue is 100% higher, the furthest tested.
     "Best mix" is dependable: it leads in every fatigue test, from 50% to 200% of assumed.
+    It was chosen on these same people, which can flatter it. Try other seeds.
     The tests don't vary "Loyal donors", whose fatigue is 0.
     """)
 }
@@ -312,6 +313,14 @@ test "a plan's own Best mix is refused by --mix, and by nothing else" with scena
   }
 
   expect run("", plan).exit_code == 0 and run("--group 'New donors'", plan).exit_code == 0
+}
+
+test "a plan's own Best mix wasn't chosen on anyone, so it gets no warning" with scenarios {
+  var plan = like_minded_groups()
+  plan.calendars[1].name = "Best mix"
+  expect run("", plan).stdout.ends_with(
+    "\"Best mix\" is dependable: it leads in every fatigue test, from 50% to 200% of assumed.\n"
+  )
 }
 
 test "--mix with --group exits with 2" with scenarios {
