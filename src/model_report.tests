@@ -155,6 +155,11 @@ fn expect_findings(lines: [Text], trials: [PlainTrial]) {
       "{name} leads in {tests}.",
       "No calendar is dependable, though, since a lead marked close could be luck.",
     ]
+  } else if winner == trials[0].plan.calendars.size {
+    expect lines[2..] == [
+      "\"Best mix\" is dependable: it leads in {tests}.",
+      "It was chosen on these same people, which can flatter it. Try other seeds.",
+    ]
   } else {
     expect lines[2..] == ["{name} is dependable: it leads in {tests}."]
   }

@@ -129,6 +129,7 @@ fn leader_label(names: [Text], scores: Scores) -> Text {
 fn quoted_name(names: [Text], calendar: Int) -> Text { "\"{names[calendar]}\"" }
 
 const rough_warning = "Take these as rough: with another seed, or at an untried percentage, the winner may change sooner."
+const mix_warning = "It was chosen on these same people, which can flatter it. Try other seeds."
 
 fn verdict(plan: Plan, scope: Scope, study: Study) -> List<Text> {
   // Nobody is left thinking that a group's fatigue was tested when it wasn't.
@@ -158,6 +159,11 @@ fn verdict(plan: Plan, scope: Scope, study: Study) -> List<Text> {
 
   claim every at, line in result {
     if line.starts_with("If fatigue is") { result[at + 1..].has(rough_warning) }
+  }
+
+  // The mix is never called dependable without a warning.
+  claim if scope.mix is not none and study.dependable == plan.calendars.size and not nobody_tires {
+    result.has(mix_warning)
   }
 
   names = scope.calendar_names(plan)
