@@ -77,7 +77,8 @@ that same mix fares if the assumption is wrong. If no group switches, there's no
 
 **The mix is chosen and scored on the same invented people, which can flatter it, most of all with
 many small groups.** A group that switched by luck still counts its gain, in the fatigue tests too.
-Try other seeds, and trust the switches that stay.
+Try other seeds, and trust the switches that stay. The report warns of this whenever it calls the mix
+dependable.
 
 With `--csv`, only the months are printed, with those of "Best mix" last. `--mix` can't be used with
 `--group`, and exits with 1 if the plan has its own calendar named "Best mix".
@@ -175,7 +176,7 @@ charity's data.
   calendar beats that one there by more than luck, and takes the best that does. Ties go to the
   first. Under the mix, each group has just the figures that it has under its chosen calendar, at
   any fatigue. If any group switches, the mix nets more than every single calendar, with fatigue as
-  assumed.
+  assumed. A verdict that calls the mix dependable also warns that it can be flattered.
 - **Costs.** A month's spending is the plan's price for each contact that was sent, to the cent.
 - **Gifts.** A monthly gift is paid once in a month if it was there at the month's start and is in
   good standing at its end, and otherwise not at all. All other income is one-time gifts, at most
@@ -208,7 +209,8 @@ With `--group`, "some group" and "every group" above mean that group alone.
 - That a fatigue test scales anyone's fatigue rightly.
 - The estimate of luck, including the reruns. "More than luck" means more than that estimate.
 - That the command runs what its options ask for, and prints the results rightly. Of the report,
-  only the sentences on untested fatigue and the tipping points' percentages are proved.
+  only the sentences on untested fatigue, the tipping points' percentages and the mix's warning are
+  proved.
 
 **Only tested:**
 - The amounts, the moves between states, the changes in interest, and whether a lead is close. They

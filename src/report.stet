@@ -194,6 +194,7 @@ fn verdict(plan: Plan, scope: Scope, study: Study) -> List<Text> {
   tests = "every fatigue test, from {lowest}% to {highest}% of assumed"
   if study.dependable is some(calendar) {
     lines.push("{quoted_name(names, calendar)} is dependable: it leads in {tests}.")
+    if calendar == plan.calendars.size { lines.push(mix_warning) }  // The mix is last.
   } else if constant_leader(study.trials) is some(calendar) {
     lines.push("{quoted_name(names, calendar)} leads in {tests}.")
     lines.push("No calendar is dependable, though, since a lead marked close could be luck.")
