@@ -1,0 +1,107 @@
+// Holds the mark "close" up against what other seeds really do. Nothing here knows how luck is
+// estimated.
+import random
+import ./appeal_cases { givers, plan_of }
+import ./plan { Assumptions, Money, Plan, Rate, as_assumed }
+import ./random_plans { any_mix, any_plan }
+import ./reruns { rerun_noise }
+import ./samples { appeals }
+import ./scope { Scope, whole_plan }
+import ./scores { Scores }
+import ./simulation { simulate_plan }
+
+fn scores_of(plan: Plan, scope: Scope = whole_plan) -> Scores {
+  simulate_plan(plan, as_assumed, scope).scores(rerun_noise(plan, as_assumed, scope))
+}
+
+fn sure(rate: Rate) -> Rate {
+  if rate > 0.1 { 1.0 } else { 0.0 }
+}
+
+// Everything happens to all of a group or to none of it, and nobody's interest moves.
+fn sure_plan(seed: Int) -> Plan {
+  var plan = any_plan(seed)
+  rates = plan.assumptions
+  plan.assumptions = Assumptions {
+    warmth: 0.0,
+    spread: 0.0,
+    lapse_after_months: 1,
+    cancel: sure(rates.cancel),
+    payment_failure: sure(rates.payment_failure),
+    fix_with_reminder: sure(rates.fix_with_reminder),
+    fix_alone: sure(rates.fix_alone),
+  }
+
+  for edit group in plan.groups {
+    group.response = sure(group.response)
+    group.lapsed_response = group.response
+    group.monthly_response = sure(group.monthly_response)
+    group.opt_out = sure(group.opt_out)
+    group.fatigue = 0.0
+  }
+
+  plan
+}
+
+test "a lead that owes nothing to chance is never close" (seed: Int) {
+  plan = sure_plan(seed)
+  expect not scores_of(plan).is_close
+  expect not scores_of(plan, Scope { mix: any_mix(plan) }).is_close
+  for group in 0..plan.groups.size { expect not scores_of(plan, Scope { group }).is_close }
+}
+
+// Ordinary donors, and major ones whose gifts may dwarf theirs.
+fn plan_with_major_donors(major_donors: Int, edit rng: random.Rng) -> Plan {
+  large = Money.units(rng.between(100, 10_000) * 100)
+  response = 0.3 + 0.6 * rng.float()
+  groups = [
+    givers("Donors", 30, gift: 35, rates: (0.2, 0.1), fatigue: 0.05),
+    givers("Major donors", major_donors, gift: large, rates: (response, 0.3), fatigue: 0.005),
+  ]
+  plan_of(groups, [appeals("Once", [12]), appeals("Other", [1])])
+}
+
+// The estimate is itself a little lucky, so leads between 1.25 and 3.25 may have either mark.
+test "a lead is close if it's within about two standard deviations over other seeds" {
+  set_time_limit(120s)
+  major_donors = each(1, 2, 4, 5, 12)
+  scope = each(whole_plan, Scope { group: 1 }, Scope { mix: [0, 1] })
+  var rng = random.new(major_donors), narrow = 0, wide = 0
+  var plan = plan_with_major_donors(major_donors, edit rng)
+  if scope.mix is not none { plan.groups[0].gift = 1 }  // Then the mix can lead.
+  for months in [1, 2, 6] {
+    plan.calendars[1] = appeals("Other", List.filled_by(months, at => at + 1))
+    others = List.filled_by(100, seed => {
+      simulate_plan(Plan { ..plan, seed: -seed }, as_assumed, scope).outcomes.map(it => it.net())
+    })
+
+    for seed in 1..=5 {
+      scores = scores_of(Plan { ..plan, seed }, scope)
+      deviations = narrowest_lead(scores, others) else continue
+      if deviations < 1.25 {
+        expect scores.is_close
+        narrow += 1
+      } else if deviations > 3.25 {
+        expect not scores.is_close
+        wide += 1
+      }
+    }
+  }
+
+  expect narrow > 0 and wide > 0
+}
+
+// The least lead over any rival, in standard deviations of that gap among the `others`.
+fn narrowest_lead(scores: Scores, others: [List<Money>]) -> F64? {
+  leader = try scores.leader()
+  var narrowest = F64.infinity()
+  for rival, net in scores.nets {
+    if rival == leader { continue }
+    gaps = others.map(nets => F64((nets[leader] - nets[rival]).units))
+    mean = gaps.sum() / F64(gaps.size)
+    deviation = (gaps.sum(gap => (gap - mean).powi(2)) / F64(gaps.size - 1)).sqrt()
+    narrowest = min(narrowest, F64((scores.nets[leader] - net).units) / deviation)
+  }
+
+  narrowest
+}
