@@ -19,6 +19,8 @@
 11. Each thank-you that `thank_gifts` adds answers one yes from that person in that month, and no yes
     is thanked twice.
 12. A calendar without `thank_gifts` has the same figures whether or not another calendar has it.
+13. A lead that owes nothing to chance is never close, however few people it comes from.
+14. Another seed seldom overturns a lead that isn't marked close, even if it hangs on one major donor.
 
 ## Other rules that a user would notice
 - A cap is first come, first served, and keeps no room for December. Within a month, a payment
@@ -41,12 +43,13 @@
   gifts of one that starts as `one_time` are spread evenly over the `lapse_after_months` before it.
 - The report's "Monthly" leaves out those with a failed payment, and its "Remaining" includes them.
   "Remaining" also includes those who have opted out and haven't yet lapsed.
-- A lead is "close" if, against any rival, it's within two standard deviations of luck. So a plan
-  with four supporters or fewer never has a dependable calendar. Nor does a group that small when
-  it's shown alone, and it never switches calendars in a mix.
-- Luck is estimated twice, and the larger counts: from the plan's supporters, and from rerunning its
-  small groups with new people. A group of up to 1,000 is rerun 8 times, up to 2,000 4 times, and up
-  to 4,000 twice. Reruns add nothing to any figure.
+- A lead is "close" if, against any rival, it's within two standard deviations of how much it varies
+  from seed to seed. That's estimated from how people differ within each group.
+- Small groups are rerun with new people, who add nothing to any figure. A group of 5 to 1,000 is
+  rerun 8 times, up to 2,000 4 times, and up to 4,000 twice. For all of those together, luck is
+  estimated from their own people and from their reruns, and the larger counts.
+- A group of four or fewer is rerun 100 times. If such groups hold over 80 people in all, they share
+  8,000 new people, though each is still rerun at least 8 times.
 - Any fatigue above 0 counts as varied, even one that changes no figure because it's tiny or its
   group is never contacted.
 - A plan has to list at least one fatigue test other than 100.

@@ -78,7 +78,7 @@ fn group_result(plan: Plan, group: Int) -> GroupResult {
   spec own = simulate_plan(plan, as_assumed, Scope { group })
   claim result.nets.size == plan.calendars.size
   claim every at in 0..plan.calendars.size { result.cents(at) == group_net(plan, at, group) }
-  claim identical(result.noise, own.noise.widened_to(rerun_noise(plan, as_assumed, Scope {
+  claim identical(result.noise, own.survey.noise.plus(rerun_noise(plan, as_assumed, Scope {
     group,
   })))
 
@@ -91,7 +91,7 @@ fn group_result(plan: Plan, group: Int) -> GroupResult {
 
   GroupResult {
     nets: simulation.outcomes.map(outcome => outcome.net()),
-    noise: simulation.noise.widened_to(rerun_noise(plan, as_assumed, Scope { group })),
+    noise: simulation.survey.noise.plus(rerun_noise(plan, as_assumed, Scope { group })),
   }
 }
 

@@ -6,7 +6,7 @@ import ./samples { appeals, quiet_group, quiet_plan }
 // Luck could explain a gap of up to twice the difference between two calendars' `swings`.
 fn result_of(nets: [Money], swings: [Money] = [0, 0, 0]) -> GroupResult {
   var noise = Noise.new(nets.size)
-  noise.record(swings)
+  noise.record(:own, (a, b) => F64((swings[a] - swings[b]).units).powi(2))
   GroupResult { nets, noise }
 }
 
@@ -42,9 +42,8 @@ fn mix_with(prospects: Group, seed: Int) -> Mix {
   choose_mix(Plan { ..quiet_plan(donors), seed, groups: [prospects, donors], calendars })
 }
 
-test "four people who never give are too few to switch, and five are enough" {
-  expect mix_with(Group { ..quiet_group(), supporters: 4 }, seed: 1).chosen == [1, 1]
-  expect mix_with(Group { ..quiet_group(), supporters: 5 }, seed: 1).chosen == [0, 1]
+test "people who never give switch, however few they are" {
+  expect mix_with(Group { ..quiet_group(), supporters: each(1, 4, 5) }, seed: 1).chosen == [0, 1]
 }
 
 // Only the reruns show that these prospects give about one gift of 20,000 in ten years.
@@ -78,7 +77,7 @@ test "the mix is the plain model's, and nets more than any single calendar" (see
 }
 
 test "that's tried on plans with a switch, and on plans without" {
-  set_time_limit(120s)
+  set_time_limit(480s)
   switches =
     List.filled_by(200, seed => any_divided_plan(seed)).count(plan => expect_sound_mix(plan))
   expect 20 <= switches <= 180

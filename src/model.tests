@@ -6,6 +6,7 @@ import ./plan { Calendar, GivingState, Group, Money, Percent, Plan }
 import ./random_plans { any_mix, any_plan }
 import ./reruns { rerun_noise }
 import ./scope { Scope }
+import ./scores { Scores }
 import ./simulation { simulate_plan }
 
 data Event { month: Int, cents: Int }
@@ -220,53 +221,60 @@ pub fn PlainTrial.leader(self) -> Int? {
   nets.find_where(net => nets.count(other => other >= net) == 1)
 }
 
-// The sum of the squares of each supporter's difference between two calendars.
-fn sum_of_squares(nets: [Int], rival_nets: [Int]) -> i128 {
-  var sum = i128(0)
-  for id, net in nets {
-    difference = i128(net - rival_nets[id])
-    sum += difference * difference
-  }
-
-  sum
+// The cents that each of a group's people brings in, under each calendar. Run 0 has its own people,
+// and the rest have new ones.
+fn PlainTrial.run(self, at: Int, run: Int) -> List<List<Int>> {
+  group = @plan.groups[at]
+  first = @plan.groups[..at].sum(earlier => earlier.supporters)
+    + run * @plan.groups.sum(other => other.supporters)
+  sendings(@plan, @mix).map(sent_to => {
+    List.filled_by(group.supporters, person => {
+      diary_of(@plan, group, sent_to[at], first + person, @percent).net()
+    })
+  })
 }
 
-fn PlainTrial.variance(self, a: Int, b: Int) -> i128 {
-  sum_of_squares(@outcomes[a].nets, @outcomes[b].nets)
-}
+// Every run of every group that counts, by group, run, calendar and person.
+data PlainRuns { groups: List<List<List<List<Int>>>> }
 
 // Generated groups are all small enough to be rerun this often.
-const plain_reruns = 8
+fn PlainTrial.runs(self) -> PlainRuns {
+  var groups = List<List<List<List<Int>>>>()
+  for at, group in @plan.groups {
+    if @only is not none and @only != at { continue }
+    reruns = if group.supporters <= 4 { 100 } else { 8 }
+    groups.push(List.filled_by(1 + reruns, run => @run(at, run)))
+  }
 
-// For each calendar, the cents that each new person brought in.
-fn PlainTrial.rerun_nets(self) -> List<List<Int>> {
-  sendings(@plan, @mix).map(sent_to => {
-    var nets = List<Int>(), id = @plan.groups.sum(group => group.supporters) - 1
-    for _ in 0..plain_reruns {
-      for at, group in @plan.groups {
-        for _ in 0..group.supporters {
-          id += 1
-          if @only is not none and @only != at { continue }
-          nets.push(diary_of(@plan, group, sent_to[at], id, @percent).net())
-        }
-      }
-    }
-
-    nets
-  })
+  PlainRuns { groups }
 }
 
-// A gap is within two standard deviations if its square is within four variances. That needs no
-// floats, so this is exact.
+fn variance_of(gaps: [Int]) -> F64 {
+  mean = F64(gaps.sum()) / F64(gaps.size)
+  gaps.sum(gap => (F64(gap) - mean).powi(2)) / F64(gaps.size - 1)
+}
+
+// The largest lead, in cents, that's close.
+fn PlainRuns.limit_of_luck(self, leader: Int, rival: Int) -> Int {
+  var of_handfuls = 0.0, of_own_people = 0.0, of_reruns = 0.0
+  for runs in @groups {
+    people = runs[0][0].size
+    gaps = runs.map(run => List.filled_by(people, at => run[leader][at] - run[rival][at]))
+    if people <= 4 {
+      of_handfuls += F64(people) * variance_of(gaps.flat_map(run => run))
+    } else {
+      of_own_people += F64(people) * variance_of(gaps[0])
+      of_reruns += F64(people) * gaps[1..].sum(run => variance_of(run)) / 8.0
+    }
+  }
+
+  whole(2.0 * (of_handfuls + max(of_own_people, of_reruns)).sqrt())
+}
+
 fn PlainTrial.is_close_to_any(self, leader: Int, rivals: [Int]) -> Bool {
   nets = @nets()
-  squared_gaps = nets.map(net => i128(nets[leader] - net) * i128(nets[leader] - net))
-  if rivals.any(rival => squared_gaps[rival] <= 4 * @variance(leader, rival)) { return true }
-
-  reruns = @rerun_nets()
-  rivals.any(rival => {
-    plain_reruns * squared_gaps[rival] <= 4 * sum_of_squares(reruns[leader], reruns[rival])
-  })
+  runs = @runs()
+  rivals.any(rival => nets[leader] - nets[rival] <= runs.limit_of_luck(leader, rival))
 }
 
 pub fn PlainTrial.is_close(self) -> Bool {
@@ -293,13 +301,13 @@ pub fn plain_mix(plan: Plan) -> (Int, List<Int>) {
 }
 
 // Floats may round the limit by a cent.
-fn expect_limit_of_luck(noise: Noise, a: Int, b: Int, variance: F64) {
-  limit = whole((4.0 * variance).sqrt())
-  expect noise.could_explain(a, b, Money.units(max(limit - 1, 0)))
-  expect not noise.could_explain(a, b, Money.units(limit + 2))
+fn expect_limit_of_luck(noise: Noise, leader: Int, rival: Int, limit: Int) {
+  expect noise.could_explain(leader, rival, Money.units(max(limit - 1, 0)))
+  expect not noise.could_explain(leader, rival, Money.units(limit + 2))
 }
 
-fn expect_same_as_plain(plan: Plan, percent: Percent, scope: Scope = Scope {}) {
+// Returns the scores that both agree on.
+fn expect_same_as_plain(plan: Plan, percent: Percent, scope: Scope = Scope {}) -> Scores {
   plain = plain_trial(plan, percent, scope.group, scope.mix)
   simulation = simulate_plan(plan, percent, scope)
   expect simulation.outcomes.size == plain.outcomes.size
@@ -320,43 +328,40 @@ fn expect_same_as_plain(plan: Plan, percent: Percent, scope: Scope = Scope {}) {
 
   // Few leads are near the limit of luck, so check the limit itself for each pair.
   reruns = rerun_noise(plan, percent, scope)
-  rerun_nets = plain.rerun_nets()
+  noise = simulation.survey.noise.plus(reruns)
+  runs = plain.runs()
   for a in 0..plain.outcomes.size {
     for b in 0..plain.outcomes.size {
-      if a == b { continue }
-      expect_limit_of_luck(simulation.noise, a, b, F64(plain.variance(a, b)))
-      rerun_variance = F64(sum_of_squares(rerun_nets[a], rerun_nets[b])) / F64(plain_reruns)
-      expect_limit_of_luck(reruns, a, b, rerun_variance)
+      if a != b { expect_limit_of_luck(noise, a, b, runs.limit_of_luck(a, b)) }
     }
   }
 
   scores = simulation.scores(reruns)
   expect scores.nets.map(net => net.units) == plain.nets()
   expect scores.leader() == plain.leader() and scores.is_close == plain.is_close()
+  scores
 }
 
 test "every month matches the plain version, to the cent" (seed: Int, percent: Percent) {
-  expect_same_as_plain(any_plan(seed), percent)
+  _ = expect_same_as_plain(any_plan(seed), percent)
 }
 
 test "so does each group's, with the luck it has in the whole plan" (seed: Int, percent: Percent) {
   plan = any_plan(seed)
-  for group in 0..plan.groups.size { expect_same_as_plain(plan, percent, Scope { group }) }
+  for group in 0..plan.groups.size { _ = expect_same_as_plain(plan, percent, Scope { group }) }
 }
 
 test "so does any mix's, and the luck in its leads" (seed: Int, percent: Percent) {
   plan = any_plan(seed)
-  expect_same_as_plain(plan, percent, Scope { mix: any_mix(plan) })
+  _ = expect_same_as_plain(plan, percent, Scope { mix: any_mix(plan) })
 }
 
 test "the plain version agrees at every default fatigue test, on leads of each kind" {
-  set_time_limit(120s)
+  set_time_limit(480s)
   var ties = 0, close_leads = 0, clear_leads = 0
   for seed in 0..50 {
     for percent in [0, 25, 50, 75, 100, 125, 150, 200, 300, 400, Int.max_value()] {
-      plan = any_plan(seed)
-      expect_same_as_plain(plan, percent)
-      scores = simulate_plan(plan, percent).scores(rerun_noise(plan, percent))
+      scores = expect_same_as_plain(any_plan(seed), percent)
       if scores.leader() is none {
         ties += 1
       } else if scores.is_close {

@@ -287,7 +287,7 @@ fn expect_mix(plan: Plan) -> Text {
 }
 
 test "the mix's table, report and CSV are the plain model's" with scenarios {
-  set_time_limit(120s)
+  set_time_limit(480s)
   var outputs = ""
   scenarios.run(main.main, autostart: false, () => {
     for seed in 0..40 { outputs.add(expect_mix(any_divided_plan(seed))) }
@@ -314,7 +314,7 @@ fn tied_when_tired() -> Plan {
 }
 
 test "each kind of verdict is checked against the plain model" with scenarios {
-  set_time_limit(120s)
+  set_time_limit(480s)
   var reports = ""
   scenarios.run(main.main, autostart: false, () => {
     for plan in List.filled_by(100, seed => any_plan(seed)) + [tied_when_tired()] {

@@ -1,37 +1,43 @@
-// Measures how much of the gap between two calendars could be luck.
+// How much of the gap between two calendars could be luck.
 //
-// If two calendars were equally good, each supporter's difference between them would be as likely
-// to fall one way as the other. The total gap's variance would then be the sum of their squares.
+// Each supporter is drawn on their own, so a gap's variance from seed to seed is the sum of theirs.
 import ./plan { Money }
 
-// `squares[a][b]`, for b below a, is that sum for calendars a and b, in cents.
-pub type Noise { squares: List<List<F64>> }
+// A small group's variance is estimated twice, from its own people and from its reruns. Any other
+// group has only one estimate.
+pub type Estimate = own | reruns | only
+
+// In square cents. `only` estimates always count, and of the other two totals, the larger does.
+data Variance { own: F64 = 0.0, reruns: F64 = 0.0, only: F64 = 0.0 }
+
+// `variances[a][b]`, for b below a, is that of the gap between calendars a and b.
+pub type Noise { variances: List<List<Variance>> }
 
 pub fn Noise.new(calendar_count: Size) -> Noise {
-  Noise { squares: List.filled_by(calendar_count, at => List.filled(at, 0.0)) }
+  Noise { variances: List.filled_by(calendar_count, at => List.filled(at, Variance {})) }
 }
 
-// `nets` is what one supporter brought in under each calendar.
-pub fn Noise.record(edit self, nets: [Money], weight: F64 = 1.0) {
-  for a in 0..@squares.size {
-    for b in 0..a {
-      @squares[a][b] += weight * F64((nets[a] - nets[b]).units).powi(2)
+// `variance(a, b)`, for b below a, is what some supporters add to that gap's.
+pub fn Noise.record(edit self, estimate: Estimate, variance: fn(Int, Int) -> F64) {
+  for a, edit row in @variances {
+    for b, edit total in row {
+      match estimate {
+        :own => total.own += variance(a, b)
+        :reruns => total.reruns += variance(a, b)
+        :only => total.only += variance(a, b)
+      }
     }
   }
 }
 
 pub fn Noise.add(edit self, other: Noise) {
-  for a in 0..@squares.size {
-    for b in 0..a { @squares[a][b] += other.squares[a][b] }
-  }
+  @record(:own, (a, b) => other.variances[a][b].own)
+  @record(:reruns, (a, b) => other.variances[a][b].reruns)
+  @record(:only, (a, b) => other.variances[a][b].only)
 }
 
-// Takes the larger of two estimates, for each pair of calendars.
-pub fn Noise.widened_to(take self, other: Noise) -> Noise {
-  for a in 0..@squares.size {
-    for b in 0..a { @squares[a][b] = max(@squares[a][b], other.squares[a][b]) }
-  }
-
+pub fn Noise.plus(take self, other: Noise) -> Noise {
+  @add(other)
   self
 }
 
@@ -39,24 +45,26 @@ pub fn Noise.widened_to(take self, other: Noise) -> Noise {
 pub fn Noise.could_explain(self, a: Int, b: Int, gap: Money) -> Bool {
   require a != b
 
-  F64(gap.abs().units) <= 2.0 * @squares[max(a, b)][min(a, b)].sqrt()
+  variance = @variances[max(a, b)][min(a, b)]
+  F64(gap.abs().units) <= 2.0 * (variance.only + max(variance.own, variance.reruns)).sqrt()
 }
 
-test "luck could explain up to twice the root of the summed squares" {
+test "luck could explain up to twice the root of the summed variances" {
   var noise = Noise.new(3), more = Noise.new(3)
-  noise.record([3, 0, 3])
-  more.record([1, 5, 1])
+  noise.record(:own, (a, b) => if a == b + 1 { 300.0.powi(2) } else { 0.0 })
+  more.record(:own, (a, b) => if a == b + 1 { 400.0.powi(2) } else { 0.0 })
   noise.add(more)
   expect noise.could_explain(0, 1, 10) and noise.could_explain(1, 2, -10)
   expect not noise.could_explain(1, 0, 10.01)
   expect not noise.could_explain(0, 2, 0.01)
 }
 
-test "widening keeps the larger estimate for each pair" {
+test "of two estimates, the larger counts for each pair, along with the rest" {
   var own = Noise.new(3), reruns = Noise.new(3)
-  own.record([0, 5, 0])
-  reruns.record([0, 0, 8], 0.25)
-  wider = own.widened_to(reruns)
-  expect wider.could_explain(0, 1, 10) and wider.could_explain(0, 2, 8)
-  expect not wider.could_explain(0, 2, 8.01) and not wider.could_explain(1, 2, 10.01)
+  own.record(:own, (a, _) => if a == 1 { 400.0.powi(2) } else { 1.0 })
+  reruns.record(:reruns, (a, _) => if a == 2 { 400.0.powi(2) } else { 1.0 })
+  reruns.record(:only, (_, _) => 300.0.powi(2))
+  both = own.plus(reruns)
+  rival = each(1, 2)
+  expect both.could_explain(0, rival, 10) and not both.could_explain(0, rival, 10.01)
 }

@@ -1,62 +1,133 @@
-// A second estimate of luck, for the small groups.
+// What new people show about luck, in the smaller groups.
 //
 // A rare, large event, such as a major donor's gift or cancellation, may happen to nobody in a
 // small group, whose own results then show no sign of it. So each such group is run again with new
 // people and new luck. They count only toward this estimate, and never toward a result.
 import parallel
+import ./contact_log { month_count }
 import ./lineup { Lineup }
 import ./noise { Noise }
-import ./plan { Headcount, Percent, Plan }
+import ./plan { Headcount, Money, Percent, Plan }
+import ./sample { Sample }
+import ./schedule { Schedule }
 import ./scope { Scope, whole_plan }
-import ./simulation { Simulation }
 import ./supporter { Supporter }
 
-const most_reruns = 8
+const usual_reruns = 8
 
-// This adds at most 8,000 people for a group. Dividing by a power of two doesn't round.
-table rerun_count(supporters: Headcount) -> Int {
-  1..=1000    => most_reruns
-  1001..=2000 => 4
-  2001..=4000 => 2
-  else        => 0
+// A small group holds how often it's rerun.
+pub type GroupSize = handful | small(Int) | large
+
+// This adds at most 8,000 people for a group.
+pub table group_size(supporters: Headcount) -> GroupSize {
+  1..=4       => :handful
+  5..=1000    => :small(usual_reruns)
+  1001..=2000 => :small(4)
+  2001..=4000 => :small(2)
+  else        => :large
 }
 
-// The noise that the small groups make, averaged over their reruns.
-pub fn rerun_noise(plan: Plan, percent: Percent, scope: Scope = whole_plan) -> Noise {
-  lineup = Lineup.new(plan, scope.mix)
-  headcount = plan.supporters()
-  first = scope.first_supporter(plan)
-  parts = parallel.filled_by(most_reruns, rerun => {
-    // Each rerun's people are numbered on from the last's, so that nobody's luck is used twice.
-    run_again(plan, percent, scope, lineup, rerun, first + (rerun + 1) * headcount)
+// A handful says little about its own luck, so it's rerun more often. All of a plan's share 8,000
+// people for that, so that a plan of very many isn't slowed down.
+fn handful_reruns(plan: Plan) -> Int {
+  people = plan.groups.sum(group => {
+    if group_size(group.supporters) is :handful { Int(group.supporters) } else { 0 }
   })
 
-  var whole = Noise.new(lineup.size())
+  (8000 / people).clamp(usual_reruns, 100)
+}
+
+// What every run of a group has in common.
+data Runner { plan: read Plan, percent: Percent, lineup: Lineup, headcount: Int }
+
+// A group's place in the plan, and the number of its first supporter.
+data Place { group: Int, first_id: Int }
+
+// The noise that the handfuls and the small groups make in their reruns.
+pub fn rerun_noise(plan: Plan, percent: Percent, scope: Scope = whole_plan) -> Noise {
+  runner = Runner {
+    plan,
+    percent,
+    lineup: Lineup.new(plan, scope.mix),
+    headcount: plan.supporters(),
+  }
+
+  var handfuls = List<Place>(), small = List<(Place, Int)>()
+  var first_id = scope.first_supporter(plan)
+  for at, group in scope.groups(plan) {
+    place = Place { group: scope.first_group() + at, first_id }
+    match group_size(group.supporters) {
+      :handful => handfuls.push(place)
+      :small(count) => small.push((place, count))
+      :large => {}
+    }
+
+    first_id += group.supporters
+  }
+
+  var noise = Noise.new(runner.lineup.size())
+  if not small.is_empty() { noise.add(runner.small_noise(small)) }
+  if not handfuls.is_empty() { noise.add(runner.handful_noise(handfuls)) }
+  noise
+}
+
+// Each group comes with how often it's rerun, and its estimate is the average of those reruns'.
+fn Runner.small_noise(self, groups: [(Place, Int)]) -> Noise {
+  parts = parallel.filled_by(usual_reruns, rerun => {
+    var part = Noise.new(@lineup.size())
+    for (place, count) in groups {
+      if rerun >= count { continue }
+      sample = @run(place, rerun + 1)
+      part.record(:reruns, (a, b) => F64(sample.people) * sample.variance(a, b) / F64(count))
+    }
+
+    part
+  })
+
+  var whole = Noise.new(@lineup.size())
   for part in parts { whole.add(part) }
   whole
 }
 
-fn run_again(
-  plan: Plan,
-  percent: Percent,
-  scope: Scope,
-  lineup: Lineup,
-  rerun: Int,
-  first_id: Int,
-) -> Noise {
-  var simulation = Simulation.new(lineup.size())
-  var first = first_id
-  for at, group in scope.groups(plan) {
-    count = rerun_count(group.supporters)
-    if rerun < count {
-      for id in first..first + group.supporters {
-        supporter = Supporter.new(plan, group, id, percent)
-        simulation.follow(supporter, scope.first_group() + at, lineup, 1.0 / F64(count))
-      }
+// A handful's own people and those of all its reruns make one sample.
+fn Runner.handful_noise(self, groups: [Place]) -> Noise {
+  count = handful_reruns(@plan)
+  batches = groups.chunks(groups.size.ceil_div(usual_reruns)).list()
+  parts = parallel.map(batches, batch => {
+    var part = Noise.new(@lineup.size())
+    for place in batch {
+      var pooled = Sample.new(@lineup.size())
+      for run in 0..=count { pooled.add(@run(place, run)) }
+      supporters = @plan.groups[place.group].supporters
+      part.record(:only, (a, b) => F64(supporters) * pooled.variance(a, b))
     }
 
-    first += group.supporters
+    part
+  })
+
+  var whole = Noise.new(@lineup.size())
+  for part in parts { whole.add(part) }
+  whole
+}
+
+// Run 0 has the group's own people. Each later one's are numbered on from the last's, so that
+// nobody's luck is used twice.
+fn Runner.run(self, place: Place, run: Int) -> Sample {
+  group = @plan.groups[place.group]
+  first = place.first_id + run * @headcount
+  var sample = Sample.new(@lineup.size())
+  for id in first..first + group.supporters {
+    sample.record(List.filled_by(@lineup.size(), calendar => {
+      supporter = Supporter.new(@plan, group, id, @percent)
+      net_from(supporter, @lineup.schedule(calendar, place.group))
+    }))
   }
 
-  simulation.noise
+  sample
+}
+
+fn net_from(take supporter: Supporter, schedule: Schedule) -> Money {
+  var net: Money = 0
+  for month in 0..month_count { net += supporter.live(month, schedule).net() }
+  net
 }

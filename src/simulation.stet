@@ -9,6 +9,7 @@ import ./plan { Money, Percent, Plan }
 import ./scope { Scope, whole_plan }
 import ./scores { Scores }
 import ./supporter { Supporter }
+import ./survey { Survey }
 import ./tally { Tally, first_id, headcount }
 
 // The work is always split the same way, so the result doesn't depend on the number of cores.
@@ -16,7 +17,7 @@ const part_count = 32
 
 pub data Simulation {
   outcomes: List<Outcome>,  // one for each of the plan's calendars, and then one for any mix
-  noise: Noise,
+  survey: Survey,
 }
 
 pub fn simulate_plan(plan: Plan, percent: Percent, scope: Scope = whole_plan) -> Simulation {
@@ -84,27 +85,21 @@ fn simulate_part(plan: Plan, percent: Percent, lineup: Lineup, first: Int, end: 
     }
 
     group = group_of(plan, id)
-    part.follow(Supporter.new(plan, plan.groups[group], id, percent), group, lineup)
+    part.follow(Supporter.new(plan, plan.groups[group], id, percent), plan, group, lineup)
   }
 
   part
 }
 
-pub fn Simulation.new(calendar_count: Size) -> Simulation {
+fn Simulation.new(calendar_count: Size) -> Simulation {
   Simulation {
     outcomes: List.filled(calendar_count, Outcome.new()),
-    noise: Noise.new(calendar_count),
+    survey: Survey.new(calendar_count),
   }
 }
 
-// Each calendar gets its own copy of the same supporter. `weight` is their share in the noise.
-pub fn Simulation.follow(
-  edit self,
-  supporter: Supporter,
-  group: Int,
-  lineup: Lineup,
-  weight: F64 = 1.0,
-) {
+// Each calendar gets its own copy of the same supporter.
+fn Simulation.follow(edit self, supporter: Supporter, plan: Plan, group: Int, lineup: Lineup) {
   require lineup.size() == @outcomes.size
   claim @outcomes.size == old @outcomes.size
   claim every at, outcome in @outcomes {
@@ -117,7 +112,7 @@ pub fn Simulation.follow(
     nets.push(@outcomes[at].follow(supporter, lineup.schedule(at, group)))
   }
 
-  @noise.record(nets, weight)
+  @survey.record(group, plan.groups[group], nets)
 }
 
 fn Simulation.add(edit self, other: Simulation) {
@@ -128,19 +123,19 @@ fn Simulation.add(edit self, other: Simulation) {
   }
 
   for at, outcome in other.outcomes { @outcomes[at].add(outcome) }
-  @noise.add(other.noise)
+  @survey.add(other.survey)
 }
 
-// `reruns` is a second estimate of luck, which counts where it's the larger.
+// `reruns` is what new people show about luck.
 pub fn Simulation.scores(self, reruns: Noise) -> Scores {
   // Calendars are scored by ten years of net income.
   claim result.nets.size == @outcomes.size
   claim every at, outcome in @outcomes { result.nets[at].units == net_cents(outcome.months) }
 
-  // Whether a lead is close is judged by both estimates of luck.
-  claim result == Scores.new(result.nets, @noise.widened_to(reruns))
+  // Whether a lead is close is judged by the supporters and the reruns together.
+  claim result == Scores.new(result.nets, @survey.noise.plus(reruns))
 
-  Scores.new(@outcomes.map(outcome => outcome.net()), @noise.widened_to(reruns))
+  Scores.new(@outcomes.map(outcome => outcome.net()), @survey.noise.plus(reruns))
 }
 
 // Supporters are numbered from 0, one group after another.

@@ -157,14 +157,11 @@ test "thanking a yes doesn't change who would opt out at the calendar's own mail
   expect opted_out[0] <= opted_out[1]
 }
 
-// Four equal differences are exactly two standard deviations, so rounding mustn't tip the balance.
-test "four supporters never give a clear lead, and five who all agree do" (gift: Amount) {
+test "supporters who all agree give a clear lead, however few they are" (gift: Amount) {
   supporters = each(1, 4, 5)
   group = Group { ..quiet_group(), supporters, gift, response: 1.0, lapsed_response: 1.0 }
   calendars = [appeals("None", []), appeals("Monthly", every_month)]
-  scores = assumed_scores(Plan { ..quiet_plan(group), calendars })
-  is_tie = gift == 1  // That's what an appeal costs.
-  expect scores.is_close == (supporters <= 4 and not is_tie)
+  expect not assumed_scores(Plan { ..quiet_plan(group), calendars }).is_close
 }
 
 test "settings that have no upper limit work at their extremes" {

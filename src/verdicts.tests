@@ -234,7 +234,7 @@ test "that comes after both sides, and an untested group comes last" with scenar
     NET INCOME BY FATIGUE     Often    Once        Leader
     25% of assumed         3,838.34  393.53         Often
     As assumed              -173.19  157.63  Once (close)
-    400% of assumed         -486.84   29.92  Once (close)
+    400% of assumed         -486.84   29.92          Once
     Close: the lead is small enough to be luck, so another seed could change it.
 
     VERDICT
