@@ -50,6 +50,8 @@
   estimated from their own people and from their reruns, and the larger counts.
 - A group of four or fewer is rerun 100 times. If such groups hold over 80 people in all, they share
   8,000 new people, though each is still rerun at least 8 times.
+- For rule 14, a lead is also close if over a tenth of those reruns, rounded up, would tie or overturn
+  it. All such groups are rerun together, and the other groups keep their results.
 - Any fatigue above 0 counts as varied, even one that changes no figure because it's tiny or its
   group is never contacted.
 - A plan has to list at least one fatigue test other than 100.

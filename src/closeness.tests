@@ -2,7 +2,7 @@
 // estimated.
 import random
 import ./appeal_cases { givers, plan_of }
-import ./plan { Assumptions, Money, Plan, Rate, as_assumed }
+import ./plan { Assumptions, Group, Money, Plan, Rate, as_assumed }
 import ./random_plans { any_mix, any_plan }
 import ./reruns { rerun_noise }
 import ./samples { appeals }
@@ -104,4 +104,29 @@ fn narrowest_lead(scores: Scores, others: [List<Money>]) -> F64? {
   }
 
   narrowest
+}
+
+// Each prospect opts out at their first appeal, so they give once or not at all. The chance is that
+// of one gift among them all.
+fn plan_with_prospects(sizes: [Int], chance: Rate) -> Plan {
+  response = 1.0 - (1.0 - chance).pow(1.0 / F64(sizes.sum()))
+  groups = sizes.map(supporters => {
+    prospects = givers("Prospects", supporters, 10_000, rates: (response, response), fatigue: 0.0)
+    Group { ..prospects, opt_out: 1.0 }
+  })
+
+  plan_of(groups, [appeals("Never", []), appeals("Once", [12])])
+}
+
+// One gift that comes one time in five is over two standard deviations when it does come.
+test "another seed seldom overturns a clear lead that hangs on one gift, however likely" {
+  set_time_limit(120s)
+  sizes = each<List<Int>>([1], [3], [1, 1, 1], [5], [30])
+  var plan = plan_with_prospects(sizes, each(0.05, 0.2, 0.4, 0.6, 0.75, 0.95))
+  plan.assumptions.spread = each(0.0, 0.5)
+  runs = List.filled_by(60, seed => scores_of(Plan { ..plan, seed }))
+  overturned = runs
+    .filter(run => not run.is_close)
+    .sum(clear => runs.count(other => other.leader() != clear.leader()))
+  expect overturned <= runs.size * runs.size / 10
 }

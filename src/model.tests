@@ -257,18 +257,22 @@ fn variance_of(gaps: [Int]) -> F64 {
 // The largest lead, in cents, that's close.
 fn PlainRuns.limit_of_luck(self, leader: Int, rival: Int) -> Int {
   var of_handfuls = 0.0, of_own_people = 0.0, of_reruns = 0.0
+  var setbacks = List.filled(100, 0)  // how much of the lead each rerun of the handfuls takes away
   for runs in @groups {
     people = runs[0][0].size
     gaps = runs.map(run => List.filled_by(people, at => run[leader][at] - run[rival][at]))
     if people <= 4 {
       of_handfuls += F64(people) * variance_of(gaps.flat_map(run => run))
+      for at, rerun in gaps[1..] { setbacks[at] += gaps[0].sum() - rerun.sum() }
     } else {
       of_own_people += F64(people) * variance_of(gaps[0])
       of_reruns += F64(people) * gaps[1..].sum(run => variance_of(run)) / 8.0
     }
   }
 
-  whole(2.0 * (of_handfuls + max(of_own_people, of_reruns)).sqrt())
+  often_undone = setbacks.filter(lead => setbacks.count(setback => setback >= lead) > 10)
+  two_deviations = whole(2.0 * (of_handfuls + max(of_own_people, of_reruns)).sqrt())
+  max(two_deviations, often_undone.max() else panic("all of them undo the least"))
 }
 
 fn PlainTrial.is_close_to_any(self, leader: Int, rivals: [Int]) -> Bool {

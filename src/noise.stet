@@ -10,11 +10,16 @@ pub type Estimate = own | reruns | only
 // In square cents. `only` estimates always count, and of the other two totals, the larger does.
 data Variance { own: F64 = 0.0, reruns: F64 = 0.0, only: F64 = 0.0 }
 
-// `variances[a][b]`, for b below a, is that of the gap between calendars a and b.
-pub type Noise { variances: List<List<Variance>> }
+pub type Noise {
+  variances: List<List<Variance>>,  // `[a][b]`, for b below a, is for the gap between those two
+  stakes: List<List<Money>>,  // `[leader][rival]` is the most that one turn of luck could undo
+}
 
 pub fn Noise.new(calendar_count: Size) -> Noise {
-  Noise { variances: List.filled_by(calendar_count, at => List.filled(at, Variance {})) }
+  Noise {
+    variances: List.filled_by(calendar_count, at => List.filled(at, Variance {})),
+    stakes: List.filled(calendar_count, List.filled(calendar_count, Money(0))),
+  }
 }
 
 // `variance(a, b)`, for b below a, is what some supporters add to that gap's.
@@ -30,10 +35,18 @@ pub fn Noise.record(edit self, estimate: Estimate, variance: fn(Int, Int) -> F64
   }
 }
 
+// A lead of up to `stake(leader, rival)` is close, whatever its variance. Stakes don't add up.
+pub fn Noise.raise_stakes(edit self, stake: fn(Int, Int) -> Money) {
+  for leader, edit row in @stakes {
+    for rival, edit highest in row { highest = max(highest, stake(leader, rival)) }
+  }
+}
+
 pub fn Noise.add(edit self, other: Noise) {
   @record(:own, (a, b) => other.variances[a][b].own)
   @record(:reruns, (a, b) => other.variances[a][b].reruns)
   @record(:only, (a, b) => other.variances[a][b].only)
+  @raise_stakes((leader, rival) => other.stakes[leader][rival])
 }
 
 pub fn Noise.plus(take self, other: Noise) -> Noise {
@@ -41,12 +54,14 @@ pub fn Noise.plus(take self, other: Noise) -> Noise {
   self
 }
 
-// Whether a gap is within two standard deviations, which luck exceeds about one time in twenty.
-pub fn Noise.could_explain(self, a: Int, b: Int, gap: Money) -> Bool {
-  require a != b
+// Whether a lead is within its stake, or within two standard deviations, which luck exceeds about
+// one time in twenty.
+pub fn Noise.could_explain(self, leader: Int, rival: Int, lead: Money) -> Bool {
+  require leader != rival
 
-  variance = @variances[max(a, b)][min(a, b)]
-  F64(gap.abs().units) <= 2.0 * (variance.only + max(variance.own, variance.reruns)).sqrt()
+  variance = @variances[max(leader, rival)][min(leader, rival)]
+  deviation = (variance.only + max(variance.own, variance.reruns)).sqrt()
+  lead <= @stakes[leader][rival] or F64(lead.abs().units) <= 2.0 * deviation
 }
 
 test "luck could explain up to twice the root of the summed variances" {
@@ -67,4 +82,13 @@ test "of two estimates, the larger counts for each pair, along with the rest" {
   both = own.plus(reruns)
   rival = each(1, 2)
   expect both.could_explain(0, rival, 10) and not both.could_explain(0, rival, 10.01)
+}
+
+test "the highest stake counts, and only for its own leader" {
+  var noise = Noise.new(2), more = Noise.new(2)
+  noise.raise_stakes((leader, _) => if leader == 0 { 30 } else { -5 })
+  more.raise_stakes((leader, _) => if leader == 0 { 20 } else { 0 })
+  noise.add(more)
+  expect noise.could_explain(0, 1, 30) and not noise.could_explain(0, 1, 30.01)
+  expect not noise.could_explain(1, 0, 0.01)
 }

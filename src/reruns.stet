@@ -89,25 +89,55 @@ fn Runner.small_noise(self, groups: [(Place, Int)]) -> Noise {
   whole
 }
 
+// What some handfuls show. `nets[run][calendar]` is their total in each run.
+data Handfuls { noise: Noise, nets: List<List<Money>> }
+
+fn Handfuls.new(calendar_count: Size, reruns: Int) -> Handfuls {
+  nets = List.filled(1 + reruns, List.filled(calendar_count, Money(0)))
+  Handfuls { noise: Noise.new(calendar_count), nets }
+}
+
+fn Handfuls.add_nets(edit self, run: Int, nets: [Money]) {
+  for calendar, net in nets { @nets[run][calendar] += net }
+}
+
+// The largest lead that over a tenth of the reruns would undo, in place of the plan's own handfuls.
+// One donor's luck is so lopsided that it can often undo a lead of over two standard deviations.
+fn Handfuls.setback(self, leader: Int, rival: Int) -> Money {
+  gaps = @nets.map(nets => nets[leader] - nets[rival])
+  reruns = gaps[1..].sorted()
+  gaps[0] - reruns[reruns.size.ceil_div(10)]
+}
+
 // A handful's own people and those of all its reruns make one sample.
 fn Runner.handful_noise(self, groups: [Place]) -> Noise {
   count = handful_reruns(@plan)
   batches = groups.chunks(groups.size.ceil_div(usual_reruns)).list()
   parts = parallel.map(batches, batch => {
-    var part = Noise.new(@lineup.size())
+    var part = Handfuls.new(@lineup.size(), count)
     for place in batch {
       var pooled = Sample.new(@lineup.size())
-      for run in 0..=count { pooled.add(@run(place, run)) }
+      for run in 0..=count {
+        sample = @run(place, run)
+        part.add_nets(run, sample.nets)
+        pooled.add(sample)
+      }
+
       supporters = @plan.groups[place.group].supporters
-      part.record(:only, (a, b) => F64(supporters) * pooled.variance(a, b))
+      part.noise.record(:only, (a, b) => F64(supporters) * pooled.variance(a, b))
     }
 
     part
   })
 
-  var whole = Noise.new(@lineup.size())
-  for part in parts { whole.add(part) }
-  whole
+  var whole = Handfuls.new(@lineup.size(), count), noise = Noise.new(@lineup.size())
+  for part in parts {
+    noise.add(part.noise)
+    for run, nets in part.nets { whole.add_nets(run, nets) }
+  }
+
+  noise.raise_stakes((leader, rival) => whole.setback(leader, rival))
+  noise
 }
 
 // Run 0 has the group's own people. Each later one's are numbered on from the last's, so that

@@ -46,3 +46,16 @@ test "a group's reruns are the ones that it has in the whole plan, whatever the 
   for group in 0..plan.groups.size { total.add(rerun_noise(plan, 100, Scope { group })) }
   expect total == rerun_noise(plan, 100) and total != Noise.new(2)
 }
+
+test "a lead is at stake if over a tenth of the reruns, rounded up, would undo it" {
+  (count, allowed) = each((100, 10), (95, 10), (8, 1))
+  var handfuls = Handfuls.new(2, count)
+  handfuls.add_nets(0, [50, 0])
+  for run in 1..=count {
+    handfuls.add_nets(run, [if run <= allowed { 20 } else { 50 }, 0])
+  }
+
+  expect handfuls.setback(0, 1) == 0
+  handfuls.add_nets(count, [0, 10])
+  expect handfuls.setback(0, 1) == 10 and handfuls.setback(1, 0) == 0
+}
