@@ -2,10 +2,11 @@
 // estimated.
 import random
 import ./appeal_cases { givers, plan_of }
+import ./mix { choose_mix }
 import ./plan { Assumptions, Group, Money, Plan, Rate, as_assumed }
 import ./random_plans { any_mix, any_plan }
 import ./reruns { rerun_noise }
-import ./samples { appeals }
+import ./samples { appeals, quiet_group, quiet_plan }
 import ./scope { Scope, whole_plan }
 import ./scores { Scores }
 import ./simulation { simulate_plan }
@@ -129,4 +130,23 @@ test "another seed seldom overturns a clear lead that hangs on one gift, however
     .filter(run => not run.is_close)
     .sum(clear => runs.count(other => other.leader() != clear.leader()))
   expect overturned <= runs.size * runs.size / 10
+}
+
+// Prospects whom it costs 10 each to ask, and who are all but sure not to give.
+fn long_shots(supporters: Int, gift: Money) -> Plan {
+  group = Group { ..quiet_group(), supporters, gift, lapsed_response: 1e-12 }
+  Plan { ..quiet_plan(group), calendars: [appeals("Never", []), appeals("Yearly", [12])] }
+}
+
+test "not asking is close if one gift would pay for the asking, however rare it is" {
+  supporters = each(1, 4, 5, 33, 4001)
+  is_worth_it = each(true, false)
+  var plan =
+    long_shots(supporters, Money.units(1000 * supporters - if is_worth_it { 0 } else { 1 }))
+  expect scores_of(plan).is_close == is_worth_it
+
+  // Donors who always give make asking the mix's start, and their gift is no prospect's.
+  plan.groups.insert(0, givers("Donors", 3, gift: 1_000_000, rates: (1.0, 1.0), fatigue: 0.0))
+  expect scores_of(plan, Scope { group: 1 }).is_close == is_worth_it
+  expect choose_mix(plan).chosen == [1, if is_worth_it { 1 } else { 0 }]
 }

@@ -17,6 +17,7 @@ data Diary {
   gifts: List<Event> = [],
   contacts: List<Event> = [],
   held_back: List<Int> = [],
+  answers: List<Bool> = [],  // whether each appeal that was sent brought a gift
   opt_out_month: Int = 999,
   states: List<GivingState> = [],
   worn_out: List<Bool> = [],
@@ -95,6 +96,7 @@ fn diary_of(plan: Plan, group: Group, calendar: Calendar, id: Int, percent: Int)
         response = if state == :lapsed { group.lapsed_response } else { group.response }
         gives =
           mailing.send == :appeal and luck.roll(:gives, month, turn) < response * diary.interest
+        if mailing.send == :appeal { diary.answers.push(gives) }
         if gives {
           diary.gifts.push(Event { month, cents: gift })
           idle_months = 0
@@ -221,29 +223,40 @@ pub fn PlainTrial.leader(self) -> Int? {
   nets.find_where(net => nets.count(other => other >= net) == 1)
 }
 
-// The cents that each of a group's people brings in, under each calendar. Run 0 has its own people,
-// and the rest have new ones.
-fn PlainTrial.run(self, at: Int, run: Int) -> List<List<Int>> {
+// The diaries of a group's people, under each calendar. Run 0 has its own people, and the rest have
+// new ones.
+fn PlainTrial.run(self, at: Int, run: Int) -> List<List<Diary>> {
   group = @plan.groups[at]
   first = @plan.groups[..at].sum(earlier => earlier.supporters)
     + run * @plan.groups.sum(other => other.supporters)
   sendings(@plan, @mix).map(sent_to => {
     List.filled_by(group.supporters, person => {
-      diary_of(@plan, group, sent_to[at], first + person, @percent).net()
+      diary_of(@plan, group, sent_to[at], first + person, @percent)
     })
   })
 }
 
-// Every run of every group that counts, by group, run, calendar and person.
-data PlainRuns { groups: List<List<List<List<Int>>>> }
+data PlainGroup {
+  group: Group,
+  runs: List<List<List<Int>>>,  // the cents brought in, by run, calendar and person
+  answers: List<List<Bool>>,    // its own people's, by calendar
+}
+
+// Every group that counts.
+data PlainRuns { groups: List<PlainGroup> }
 
 // Generated groups are all small enough to be rerun this often.
 fn PlainTrial.runs(self) -> PlainRuns {
-  var groups = List<List<List<List<Int>>>>()
+  var groups = List<PlainGroup>()
   for at, group in @plan.groups {
     if @only is not none and @only != at { continue }
     reruns = if group.supporters <= 4 { 100 } else { 8 }
-    groups.push(List.filled_by(1 + reruns, run => @run(at, run)))
+    runs = List.filled_by(1 + reruns, run => {
+      @run(at, run).map(diaries => diaries.map(diary => diary.net()))
+    })
+
+    answers = @run(at, 0).map(diaries => diaries.flat_map(diary => diary.answers))
+    groups.push(PlainGroup { group, runs, answers })
   }
 
   PlainRuns { groups }
@@ -258,7 +271,13 @@ fn variance_of(gaps: [Int]) -> F64 {
 fn PlainRuns.limit_of_luck(self, leader: Int, rival: Int) -> Int {
   var of_handfuls = 0.0, of_own_people = 0.0, of_reruns = 0.0
   var setbacks = List.filled(100, 0)  // how much of the lead each rerun of the handfuls takes away
-  for runs in @groups {
+  var missed_gift = 0
+  for PlainGroup { group, runs, answers } in @groups {
+    could_give = group.response > 0.0 or group.lapsed_response > 0.0
+    if could_give and answers[rival].size > answers[leader].size and not answers[rival].has(true) {
+      missed_gift = max(missed_gift, group.gift.units)
+    }
+
     people = runs[0][0].size
     gaps = runs.map(run => List.filled_by(people, at => run[leader][at] - run[rival][at]))
     if people <= 4 {
@@ -272,7 +291,7 @@ fn PlainRuns.limit_of_luck(self, leader: Int, rival: Int) -> Int {
 
   often_undone = setbacks.filter(lead => setbacks.count(setback => setback >= lead) > 10)
   two_deviations = whole(2.0 * (of_handfuls + max(of_own_people, of_reruns)).sqrt())
-  max(two_deviations, often_undone.max() else panic("all of them undo the least"))
+  max(max(two_deviations, missed_gift), often_undone.max() else panic("all of them undo the least"))
 }
 
 fn PlainTrial.is_close_to_any(self, leader: Int, rivals: [Int]) -> Bool {
