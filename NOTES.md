@@ -19,7 +19,8 @@
 11. Each thank-you that `thank_gifts` adds answers one yes from that person in that month, and no yes
     is thanked twice.
 12. A calendar without `thank_gifts` has the same figures whether or not another calendar has it.
-13. A lead that owes nothing to chance is never close, however few people it comes from.
+13. Apart from README.md's rule for a gift that never came, a lead that owes nothing to chance is
+    never close, however few people it comes from.
 14. Another seed seldom overturns a lead that isn't marked close, even if it hangs on one major donor.
 
 ## Other rules that a user would notice
@@ -52,6 +53,8 @@
   8,000 new people, though each is still rerun at least 8 times.
 - For rule 14, a lead is also close if over a tenth of those reruns, rounded up, would tie or overturn
   it. All such groups are rerun together, and the other groups keep their results.
+- The rule for a gift that never came counts the appeals that were really sent, after caps and
+  opt-outs, and only the plan's own people. Each group is judged alone, so their gifts don't add up.
 - Any fatigue above 0 counts as varied, even one that changes no figure because it's tiny or its
   group is never contacted.
 - A plan has to list at least one fatigue test other than 100.

@@ -6,7 +6,7 @@ import ./mix { choose_mix }
 import ./plan { Assumptions, Group, Money, Plan, Rate, as_assumed }
 import ./random_plans { any_mix, any_plan }
 import ./reruns { rerun_noise }
-import ./samples { appeals, quiet_group, quiet_plan }
+import ./samples { appeals, quiet_group, quiet_plan, sending }
 import ./scope { Scope, whole_plan }
 import ./scores { Scores }
 import ./simulation { simulate_plan }
@@ -149,4 +149,26 @@ test "not asking is close if one gift would pay for the asking, however rare it 
   plan.groups.insert(0, givers("Donors", 3, gift: 1_000_000, rates: (1.0, 1.0), fatigue: 0.0))
   expect scores_of(plan, Scope { group: 1 }).is_close == is_worth_it
   expect choose_mix(plan).chosen == [1, if is_worth_it { 1 } else { 0 }]
+}
+
+test "but not if they couldn't have given, or their cap let no more appeals through" {
+  var plan = long_shots(5, 1000)
+  plan.groups[0].lapsed_response = 0.0
+  expect not scores_of(plan).is_close
+
+  // Both send one appeal a year, and the rival loses by paying for its thank-yous.
+  plan = long_shots(5, 1000)
+  plan.yearly_cap = 2
+  plan.calendars = [appeals("Once", [2]), appeals("Twice", [2, 3])]
+  plan.calendars[1].mailings.push(sending(:thank_you, [1]))
+  scores = scores_of(plan)
+  expect scores.nets == [-50, -75] and not scores.is_close
+}
+
+test "a monthly payment isn't a gift from an appeal, and two groups' gifts don't add up" {
+  var plan = long_shots(5, 50)
+  plan.groups[0] = Group { ..plan.groups[0], starts_as: :monthly, response: 1e-12 }
+  expect scores_of(plan).is_close
+  plan.groups.push(copy plan.groups[0])
+  expect not scores_of(plan).is_close
 }

@@ -87,7 +87,7 @@ pub spec fn Outcome.has_gained(
 }
 
 // Steps one more supporter through all ten years, and returns the net income from them.
-pub fn Outcome.follow(edit self, take supporter: Supporter, schedule: Schedule) -> Money {
+pub fn Outcome.follow(edit self, edit supporter: Supporter, schedule: Schedule) -> Money {
   claim @has_gained(old self, old supporter, schedule)
   claim result.units == net_cents(@months) - net_cents((old self).months)
 

@@ -8,7 +8,7 @@ import ./outcome { Outcome, net_cents }
 import ./plan { Money, Percent, Plan }
 import ./scope { Scope, whole_plan }
 import ./scores { Scores }
-import ./supporter { Supporter }
+import ./supporter { Appeals, Supporter }
 import ./survey { Survey }
 import ./tally { Tally, first_id, headcount }
 
@@ -107,12 +107,14 @@ fn Simulation.follow(edit self, supporter: Supporter, plan: Plan, group: Int, li
       and outcome.has_gained((old self).outcomes[at], supporter, schedule)
   }
 
-  var nets = List<Money>()
+  var nets = List<Money>(), appeals = List<Appeals>()
   for at in 0..lineup.size() {
-    nets.push(@outcomes[at].follow(supporter, lineup.schedule(at, group)))
+    var follower = copy supporter
+    nets.push(@outcomes[at].follow(edit follower, lineup.schedule(at, group)))
+    appeals.push(follower.appeals)
   }
 
-  @survey.record(group, plan.groups[group], nets)
+  @survey.record(group, plan.groups[group], nets, appeals)
 }
 
 fn Simulation.add(edit self, other: Simulation) {

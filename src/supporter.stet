@@ -12,6 +12,9 @@ const months_to_fix = 3
 
 type Gift = Money where 0 <= it
 
+// How many appeals were sent, and how many of them brought a gift.
+pub data Appeals { sent: Int = 0, answered: Int = 0 }
+
 pub type Supporter {
   plan: read Plan,
   group: read Group,
@@ -24,6 +27,7 @@ pub type Supporter {
   pub readonly state: GivingState,
   pub readonly interest: Interest,
   pub readonly log: ContactLog,
+  pub readonly appeals: Appeals = Appeals {},
   pub readonly was_worn_out_this_year: Bool = false,  // at the end of any of its months so far
 }
 
@@ -285,8 +289,10 @@ fn Supporter.answer(
 
   match mailing {
     :appeal => {
+      @appeals.sent += 1
       rate = if @state == :lapsed { @group.lapsed_response } else { @group.response }
       if not @interest.responds(rate, @luck.roll(:gives, month, turn)) { return false }
+      @appeals.answered += 1
       books.raised += @gift
       @last_gift_month = month
       @interest.grow(@plan.assumptions.warmth)
