@@ -49,9 +49,9 @@ pub spec fn is_best_start(groups: [GroupResult], count: Int, start: Int) -> Bool
 spec fn GroupResult.is_best_choice(self, start: Int, chosen: Int) -> Bool {
   0 <= start < @nets.size
     and 0 <= chosen < @nets.size
-    and (chosen == start or @beats(chosen, start))
+    and (chosen == start or @is_better(chosen, start) == true)
     and every rival, net in @nets {
-      if @beats(rival, start) {
+      if @is_better(rival, start) == true {
         net < @nets[chosen] or (net == @nets[chosen] and chosen <= rival)
       }
     }
@@ -116,6 +116,9 @@ fn GroupResult.beats(self, calendar: Int, start: Int) -> Bool {
   gain = @nets[calendar] - @nets[start]
   gain > 0 and not @noise.could_explain(calendar, start, gain)
 }
+
+// Only claims call this. The result is optional because a proof takes it as none after a panic.
+fn GroupResult.is_better(self, calendar: Int, start: Int) -> Bool? { @beats(calendar, start) }
 
 fn GroupResult.choose(self, start: Int) -> Int {
   require 0 <= start < @nets.size
