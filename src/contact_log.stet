@@ -4,6 +4,7 @@ import ./contact { Contact }
 import ./plan { Cap }
 
 pub const month_count = 120
+pub const start_of_year_10 = month_count - 12
 
 // Month 0 is January of the first year.
 pub type Month = Int where 0 <= it < month_count

@@ -15,7 +15,7 @@ pub type Figure =
   | in_state(GivingState)
   | opted_out
   | worn_out
-  | worn_out_this_year
+  | worn_out_in_year_10
 
 // A supporter as a month has left them, and that month's books.
 pub data MonthEnd { supporter: Supporter, books: Books }
@@ -45,7 +45,7 @@ pub spec fn MonthEnd.figure(self, figure: Figure) -> Int {
     :in_state(state) => if @supporter.state == state { 1 } else { 0 }
     :opted_out => if @supporter.log.has_opted_out { 1 } else { 0 }
     :worn_out => if @supporter.is_worn_out() { 1 } else { 0 }
-    :worn_out_this_year => if @supporter.was_worn_out_this_year { 1 } else { 0 }
+    :worn_out_in_year_10 => if @supporter.was_worn_out_in_year_10 { 1 } else { 0 }
   }
 }
 
@@ -66,20 +66,17 @@ pub proof fn opt_out_is_final(start: Supporter, schedule: Schedule, month: Int, 
   if later > month + 1 { opt_out_is_final(start, schedule, month, later - 1) }
 }
 
-// Someone counts once toward a year's worn out if any of its months so far counted them, and
+// Someone counts once toward year 10's worn out if any of its months so far counted them, and
 // otherwise not at all.
 pub proof fn worn_out_counts_once(start: Supporter, schedule: Schedule, month: Int) {
-  require month_end(start, schedule, month) is not none
+  require not start.was_worn_out_in_year_10, month_end(start, schedule, month) is not none
 
-  spec was_counted = any earlier in month - month % 12..=month {
-    share(start, schedule, earlier, :worn_out) == 1
-  }
-
-  claim share(start, schedule, month, :worn_out_this_year) == if was_counted { 1 } else { 0 }
+  spec was_counted = any earlier in 108..=month { share(start, schedule, earlier, :worn_out) == 1 }
+  claim share(start, schedule, month, :worn_out_in_year_10) == if was_counted { 1 } else { 0 }
 
   decreases month
 
-  if month % 12 > 0 { worn_out_counts_once(start, schedule, month - 1) }
+  if month > 0 { worn_out_counts_once(start, schedule, month - 1) }
 }
 
 // No twelve months in a row count more contacts to someone than the cap that they began with.

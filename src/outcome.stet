@@ -14,8 +14,8 @@ pub data MonthTotals {
   books: Books = Books {},
   census: Census = Census.new(),
   opted_out: Int = 0,
-  worn_out: Int = 0,            // includes those who opted out
-  worn_out_this_year: Int = 0,  // at the end of this month, or an earlier one in its year
+  worn_out: Int = 0,             // includes those who opted out
+  worn_out_in_year_10: Int = 0,  // at the end of any of its months so far
 }
 
 pub spec fn MonthTotals.figure(self, figure: Figure) -> Int {
@@ -27,7 +27,7 @@ pub spec fn MonthTotals.figure(self, figure: Figure) -> Int {
     :in_state(state) => @census.in_state(state)
     :opted_out => @opted_out
     :worn_out => @worn_out
-    :worn_out_this_year => @worn_out_this_year
+    :worn_out_in_year_10 => @worn_out_in_year_10
   }
 }
 
@@ -41,7 +41,7 @@ fn MonthTotals.count(edit self, supporter: Supporter, books: Books) {
   @census.count(supporter.state)
   if supporter.log.has_opted_out { @opted_out += 1 }
   if supporter.is_worn_out() { @worn_out += 1 }
-  if supporter.was_worn_out_this_year { @worn_out_this_year += 1 }
+  if supporter.was_worn_out_in_year_10 { @worn_out_in_year_10 += 1 }
 }
 
 fn MonthTotals.add(edit self, other: MonthTotals) {
@@ -54,7 +54,7 @@ fn MonthTotals.add(edit self, other: MonthTotals) {
   @census.add(other.census)
   @opted_out += other.opted_out
   @worn_out += other.worn_out
-  @worn_out_this_year += other.worn_out_this_year
+  @worn_out_in_year_10 += other.worn_out_in_year_10
 }
 
 pub type Outcome { pub readonly supporters: Int, pub readonly months: List<MonthTotals> }

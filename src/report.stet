@@ -84,7 +84,7 @@ fn supporter_table(names: [Text], outcomes: [Outcome]) -> Text {
       end.census.monthly,
       end.census.lapsed,
       end.opted_out,
-      end.worn_out_this_year,
+      end.worn_out_in_year_10,
       books.contacts,
       books.held_back,
     ]

@@ -1,7 +1,7 @@
 // One invented supporter, and what happens to them in a month.
 import ./books { Books }
 import ./contact { Contact, bill, contact_for }
-import ./contact_log { ContactLog, Month }
+import ./contact_log { ContactLog, Month, start_of_year_10 }
 import ./interest { Interest }
 import ./luck { Luck }
 import ./plan { Amount, Assumptions, GivingState, Group, MailingKind, Money, Percent, Plan }
@@ -28,7 +28,7 @@ pub type Supporter {
   pub readonly interest: Interest,
   pub readonly log: ContactLog,
   pub readonly appeals: Appeals = Appeals {},
-  pub readonly was_worn_out_this_year: Bool = false,  // at the end of any of its months so far
+  pub readonly was_worn_out_in_year_10: Bool = false,  // at the end of any of its months so far
 }
 
 // The same id gives the same person, whichever calendar they then meet.
@@ -37,6 +37,7 @@ pub fn Supporter.new(plan: Plan, group: Group, id: Int, fatigue_percent: Percent
   claim identical(result.group, group) and identical(result.plan, plan)
   claim result.state == group.starts_as
   claim result.log.months.is_empty() and not result.log.has_opted_out
+  claim not result.was_worn_out_in_year_10
 
   // Their cap is the lower of the charity's and their group's.
   claim result.log.cap <= plan.yearly_cap
@@ -111,8 +112,9 @@ spec fn Supporter.is_thanked(self, earlier: Supporter, due: Int, held_back: Int)
   sent <= due and (@log.has_opted_out or due <= sent + held_back)
 }
 
-// Steps through one month, and returns what it brought in and cost.
-pub fn Supporter.live(edit self, month: Month, schedule: Schedule) -> Books {
+// Steps through one month, and returns what it brought in and cost. It's inline because nearly
+// all the time is spent here.
+pub inline fn Supporter.live(edit self, month: Month, schedule: Schedule) -> Books {
   // After an opt-out, nothing is sent or paid for.
   claim if old @log.has_opted_out {
     @log.has_opted_out and result.contacts == 0 and result.spent == 0
@@ -147,9 +149,9 @@ pub fn Supporter.live(edit self, month: Month, schedule: Schedule) -> Books {
     result.raised.units >= @payment_since(old self) + @gift.units
   }
 
-  // Being worn out is remembered for the rest of the year, and no longer.
-  claim @was_worn_out_this_year
-    == (@is_worn_out() or (month % 12 > 0 and old @was_worn_out_this_year))
+  // Being worn out in year 10 is never forgotten, and nothing else counts as that.
+  claim @was_worn_out_in_year_10
+    == (old @was_worn_out_in_year_10 or (month >= 108 and @is_worn_out()))
 
   // They stay the same person, in the same group.
   claim @gift == old @gift and @monthly_gift == old @monthly_gift and @luck == old @luck
@@ -216,7 +218,7 @@ pub fn Supporter.live(edit self, month: Month, schedule: Schedule) -> Books {
     @state = :lapsed
   }
 
-  @was_worn_out_this_year = @is_worn_out() or (month % 12 > 0 and @was_worn_out_this_year)
+  if month >= start_of_year_10 and @is_worn_out() { @was_worn_out_in_year_10 = true }
 
   prove books.raised.units == @payment_since(old self) + gifts * @gift.units
   books
