@@ -63,3 +63,17 @@ expect_text '"Asking" is dependable'
 with_thanks > thanks.json
 "$PROGRAM" thanks.json > out
 expect_text '"Asking" wins by 1,829,997,255,000.00.'
+
+# One such person's lead owes nothing to chance either.
+write_plan 1 "$months"
+"$PROGRAM" plan.json > out
+expect_text '"Asking" wins by 3,659,996,340.00.'
+expect_text '"Asking" is dependable'
+
+# Each of 10,000 groups of one is rerun. None can give, so the mix stops asking them all.
+singles=$(seq 10000 | sed 's/.*/{ "name": "&", "supporters": 1, "gift": 0, "monthly_gift": 0,\
+  "response": 0, "lapsed_response": 0, "monthly_response": 0, "opt_out": 0, "fatigue": 0.5 },/')
+write_plan 1000 12 "$singles"
+"$PROGRAM" --mix plan.json > out
+expect_text '"Best mix" wins by 100,000.00.'
+expect_text 'It was chosen on these same people'
