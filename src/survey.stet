@@ -1,7 +1,7 @@
 // What the plan's own supporters show about luck. People are compared only with their own group.
 import ./noise { Noise }
 import ./plan { Group, Money }
-import ./reruns { GroupSize, group_size }
+import ./reruns { group_size }
 import ./sample { Sample }
 import ./supporter { Appeals }
 
