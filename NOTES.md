@@ -1,5 +1,12 @@
 # Notes
 
+## Open questions
+- Is a third rule for a close lead wanted? Two standard deviations alone break rule 14: one donor's
+  gift that comes one time in five is 2.5 of them when it comes, yet four seeds in five overturn it.
+  So a lead is also close if the luck of groups of four or fewer often undoes it.
+- Should the gifts that never came add up across groups? Today each group's counts alone. So ten
+  small groups of prospects can make never asking dependable, though no one of them would.
+
 ## Rules that must always hold
 1. A supporter who opts out is never contacted again, not even about a failed payment or to thank
    them for a yes.
@@ -44,15 +51,13 @@
   gifts of one that starts as `one_time` are spread evenly over the `lapse_after_months` before it.
 - The report's "Monthly" leaves out those with a failed payment, and its "Remaining" includes them.
   "Remaining" also includes those who have opted out and haven't yet lapsed.
-- A lead is "close" if, against any rival, it's within two standard deviations of how much it varies
-  from seed to seed. That's estimated from how people differ within each group.
 - Small groups are rerun with new people, who add nothing to any figure. A group of 5 to 1,000 is
   rerun 8 times, up to 2,000 4 times, and up to 4,000 twice. For all of those together, luck is
   estimated from their own people and from their reruns, and the larger counts.
 - A group of four or fewer is rerun 100 times. If such groups hold over 80 people in all, they share
   8,000 new people, though each is still rerun at least 8 times.
-- For rule 14, a lead is also close if over a tenth of those reruns, rounded up, would tie or overturn
-  it. All such groups are rerun together, and the other groups keep their results.
+- In asking whether over a tenth of those reruns undo a lead, the tenth is rounded up. All such groups
+  are rerun together, and the other groups keep their results.
 - The rule for a gift that never came counts the appeals that were really sent, after caps and
   opt-outs, and only the plan's own people. Each group is judged alone, so their gifts don't add up.
 - Any fatigue above 0 counts as varied, even one that changes no figure because it's tiny or its

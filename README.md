@@ -30,24 +30,44 @@ run close, luck can change the winner sooner, or between two tests that it wins.
 them in `fatigue_tests`.
 
 A calendar is **dependable** only if the tests vary some group's fatigue, and it has the highest net
-income in them all, by more than luck would explain.
+income in them all, by more than luck would explain. [Close leads](#close-leads) says what that means.
 
 The tests are multiples of the plan's own figures, so they can't expose a fatigue that's far too
 low. A fatigue of exactly 0 isn't varied at all, and the verdict ends by naming each such group. If
 every group's is 0, it says only who wins, and that no calendar is dependable.
-
-Luck is estimated from the invented supporters, and from reruns of each group of up to 4,000, so it
-misses an event that's too rare to turn up in either. Larger groups aren't rerun. **If your income
-hangs on a few rare, large gifts, split that group into groups of 1,000 or fewer.** With 5,000
-prospects and one expected gift, never asking was dependable on 16 seeds in 30, and on none once
-they were split into five. Splitting can't help with a gift that's unlikely to come even once in the
-ten years, so judge such prospects by hand.
 
 Results shift with the seed, and less so with more supporters. On four cores, the example takes a
 second or two, and under a minute with a million supporters.
 
 It exits with 1 for a bad plan, 2 for a bad command line, an unknown group or an unreadable file,
 and 3 if output was lost.
+
+## Close leads
+A lead is **close**, and so could be luck, if any of these holds against some rival. The same rules
+judge each fatigue test, a group that's shown alone and a switch in a mix.
+- **It's within two standard deviations** of how much it varies from seed to seed. That's estimated
+  from the invented supporters, and from reruns of each group of up to 4,000 with new people.
+- **One major donor's luck often undoes it:** over a tenth of the reruns of the groups of four or
+  fewer would tie or overturn it.
+- **It could be one gift that never came.** The rival sends some group more appeals than the leader
+  does, and gets no gift from its appeals there in ten years, though the group's `response` or
+  `lapsed_response` is above 0. And the lead is no more than that group's `gift`.
+
+Apart from that last rule, a lead that owes nothing to chance is never close, however few people it
+comes from.
+
+**Some rare events can still be missed,** if they turn up in neither the plan nor its reruns:
+- A large monthly giver's sign-up, cancellation or unfixed payment, or a major donor's opt-out.
+- A rare gift that the last rule leaves out. The rival may send no more appeals than the leader, or
+  get some other gift from that group. Or the lead may be more than one `gift`, as when you stop
+  asking several groups of prospects at once.
+
+If your income hangs on such an event in a group of over 1,000, and it's expected about once in ten
+years, split that group into groups of 1,000 or fewer, which are rerun more. With 5,000 prospects and
+one expected sign-up, never asking was dependable on 13 seeds in 30, and on none once they were split
+into five. That takes up to nine times as long. It isn't needed for a gift that the last rule covers.
+Nor does it help in a smaller group, or with an event that's unlikely to come even once, so judge
+those by hand.
 
 ## One group
 `--group NAME` prints the report, or with `--csv` the CSV, for that group alone. Case doesn't matter.
@@ -205,9 +225,11 @@ With `--group`, "some group" and "every group" above mean that group alone.
 **What those proofs leave out,** and so rests on the tests below:
 - That a calendar's appeals and monthly asks go out at all, that each mailing goes to the right
   people in the right months, and that "Held back" counts just the contacts that a cap stopped.
-- Who gives and how much, who opts out, cancels or lapses, and what any contact does to interest.
+- Who gives and how much, who opts out, cancels, lapses or is worn out, and what any contact does
+  to interest.
 - That a fatigue test scales anyone's fatigue rightly.
-- The estimate of luck, including the reruns. "More than luck" means more than that estimate.
+- The three rules for a close lead, including the reruns. "More than luck" means more than the
+  program's own estimate.
 - That the command runs what its options ask for, and prints the results rightly. Of the report,
   only the sentences on untested fatigue, the tipping points' percentages and the mix's warning are
   proved.
@@ -219,10 +241,14 @@ With `--group`, "some group" and "every group" above mean that group alone.
   both follow one reading of "The model" above.
 - The report and the CSV. Every figure and verdict that the command prints for such plans is
   compared with the plain version's, with `--group`, with `--mix` and with neither.
+- That a lead which owes nothing to chance isn't close, on generated plans. And that, with 1 to 12
+  major donors, a lead is close under 1.25 standard deviations of other seeds, and isn't over 3.25.
+  Between those, the estimate's own luck can give either mark.
 - That another seed seldom overturns a lead that isn't marked close, even if it hangs on one major
   donor's gift, sign-up, cancellation, failed payment or opt-out. That's tried on groups of up to
-  1,500, with an event that's expected 0.3 to 2 times in ten years. It can fail for a rarer event or
-  a larger group, as [REVIEWS.md](REVIEWS.md) shows.
+  1,500, with an event that's expected 0.3 to 2 times in ten years, and on up to 30 people with a
+  gift whose chance is 5% to 95%. It can fail for a rarer event or a larger group, as "Close leads"
+  says.
 - That a calendar without `thank_gifts` has the figures that it had before there was such a setting,
   and that a calendar's figures don't depend on whether its rivals have it.
 - That calendars get the same luck, and that the report is the same on any number of cores.
