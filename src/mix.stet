@@ -128,6 +128,8 @@ fn GroupResult.choose(self, start: Int) -> Int {
   for calendar, net in @nets {
     invariant 0 <= best < @nets.size
       and (best == start or (best < calendar and @beats(best, start)))
+
+    // So far, `best` is the first of the highest among those that beat the start.
     invariant every rival in 0..calendar {
       if @beats(rival, start) {
         @nets[rival] < @nets[best] or (@nets[rival] == @nets[best] and best <= rival)

@@ -76,6 +76,7 @@ pub proof fn group_keeps_its_figures(tally: Tally, group: Int) {
   spec unmixed = Tally { ..tally, mix: none, calendar }
   claim tally.of_group(group) == unmixed.of_group(group)
 
+  // That's because each of its people is sent the same calendar either way.
   prove every id in first_id(tally.plan, group)..first_id(tally.plan, group + 1) {
     tally.share_of(id) == unmixed.share_of(id)
   }
