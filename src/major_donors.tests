@@ -116,6 +116,45 @@ test "four major donors switch to a calendar that nets three times as much" with
     """)
 }
 
+// The patron opts out at their first appeal, and gives one time in five. With this seed they do,
+// which is a lead of 2.5 standard deviations.
+test "a lead is close if one patron's luck often undoes it" with scenarios {
+  patron = Group {
+    ..givers("Patron", 1, gift: 10_000, rates: (0.2, 0.2), fatigue: 0.01),
+    opt_out: 1.0,
+  }
+
+  var plan = Plan { ..plan_of([patron], [december(), appeals("Never", [])]), seed: 7 }
+  plan.assumptions.spread = 0.0
+  expect_output("", plan, """
+    Ten years of 1 invented supporters (seed 7)
+
+    INCOME       Raised  Mailing cost  Net income  Net in year 1  Net in year 10
+    December  10,000.00          0.85    9,999.15       9,999.15            0.00
+    Never          0.00          0.00        0.00           0.00            0.00
+
+    SUPPORTERS  Remaining  Monthly  Lapsed  Opted out  Worn out  Contacts  Held back
+    December            0        0       1          1         1         1          0
+    Never               0        0       1          0         0         0          0
+    People are counted at the end of year 10. Remaining: not lapsed, so it includes Monthly.
+    Worn out: opted out, or under half their first interest in any month of year 10.
+    Held back: contacts that a cap stopped.
+
+    NET INCOME BY FATIGUE  December  Never            Leader
+    50% of assumed         9,999.15   0.00  December (close)
+    As assumed             9,999.15   0.00  December (close)
+    200% of assumed        9,999.15   0.00  December (close)
+    Close: the lead is small enough to be luck, so another seed could change it.
+
+    VERDICT
+    With fatigue as assumed, "December" wins by 9,999.15, which could be luck.
+    It still wins if fatigue is 50% lower, the furthest tested.
+    It still wins if fatigue is 100% higher, the furthest tested.
+    "December" leads in every fatigue test, from 50% to 200% of assumed.
+    No calendar is dependable, though, since a lead marked close could be luck.
+    """)
+}
+
 fn prospects(gift: Amount) -> Group {
   givers("Prospects", 20, gift, rates: (0.0005, 0.0005), fatigue: 0.001)
 }
@@ -195,5 +234,36 @@ test "a mix keeps asking them, but drops a list that one gift wouldn't pay for" 
     It still wins if fatigue is 100% higher, the furthest tested.
     "Best mix" is dependable: it leads in every fatigue test, from 50% to 200% of assumed.
     It was chosen on these same people, which can flatter it. Try other seeds.
+    """)
+}
+
+// Either group's gift would pay for asking it, but wouldn't pay for asking both.
+test "gifts that never came don't add up across groups" with scenarios {
+  north = givers("North", 10, gift: 100, rates: (0.00001, 0.00001), fatigue: 0.01)
+  groups = [north, Group { ..north, name: "South" }]
+  expect_output("", plan_of(groups, [december(), appeals("Never", [])]), """
+    Ten years of 20 invented supporters (seed 1)
+
+    INCOME    Raised  Mailing cost  Net income  Net in year 1  Net in year 10
+    December    0.00        170.00     -170.00         -17.00          -17.00
+    Never       0.00          0.00        0.00           0.00            0.00
+
+    SUPPORTERS  Remaining  Monthly  Lapsed  Opted out  Worn out  Contacts  Held back
+    December            0        0      20          0         0       200          0
+    Never               0        0      20          0         0         0          0
+    People are counted at the end of year 10. Remaining: not lapsed, so it includes Monthly.
+    Worn out: opted out, or under half their first interest in any month of year 10.
+    Held back: contacts that a cap stopped.
+
+    NET INCOME BY FATIGUE  December  Never  Leader
+    50% of assumed          -170.00   0.00   Never
+    As assumed              -170.00   0.00   Never
+    200% of assumed         -170.00   0.00   Never
+
+    VERDICT
+    With fatigue as assumed, "Never" wins by 170.00.
+    It still wins if fatigue is 50% lower, the furthest tested.
+    It still wins if fatigue is 100% higher, the furthest tested.
+    "Never" is dependable: it leads in every fatigue test, from 50% to 200% of assumed.
     """)
 }

@@ -1,5 +1,7 @@
+import server/scenarios
+import ./appeal_cases { expect_output, givers, plan_of }
 import ./plan { Group, as_assumed }
-import ./samples { appeals, quiet_group, quiet_plan }
+import ./samples { appeals, every_month, quiet_group, quiet_plan }
 import ./simulation { simulate_plan }
 
 // Each person has an even chance of giving 50 to each of ten appeals.
@@ -58,4 +60,97 @@ test "a lead is at stake if over a tenth of the reruns, rounded up, would undo i
   expect handfuls.setback(0, 1) == 0
   handfuls.add_nets(count, [0, 10])
   expect handfuls.setback(0, 1) == 10 and handfuls.setback(1, 0) == 0
+}
+
+test "groups that are rerun four times, twice and never are judged together" with scenarios {
+  set_time_limit(120s)
+  groups = [
+    givers("Postal", 4001, gift: 35, rates: (0.07, 0.025), fatigue: 0.05),
+    givers("Online", 2001, gift: 20, rates: (0.1, 0.03), fatigue: 0.08),
+    givers("Events", 1001, gift: 50, rates: (0.05, 0.02), fatigue: 0.05),
+  ]
+  plan = plan_of(groups, [appeals("Twice", [6, 12]), appeals("December", [12])])
+  expect_output("", Plan { ..plan, seed: 2, fatigue_tests: [300, 500] }, """
+    Ten years of 7,003 invented supporters (seed 2)
+
+    INCOME        Raised  Mailing cost  Net income  Net in year 1  Net in year 10
+    Twice     125,438.64    119,051.00    6,387.64      12,529.12       -1,497.72
+    December   61,121.64     59,525.50    1,596.14       5,324.98         -139.03
+
+    SUPPORTERS  Remaining  Monthly  Lapsed  Opted out  Worn out  Contacts  Held back
+    Twice             600        0   6,403          0         0   140,060          0
+    December          335        0   6,668          0         0    70,030          0
+    People are counted at the end of year 10. Remaining: not lapsed, so it includes Monthly.
+    Worn out: opted out, or under half their first interest in any month of year 10.
+    Held back: contacts that a cap stopped.
+
+    NET INCOME BY FATIGUE       Twice    December    Leader
+    As assumed               6,387.64    1,596.14     Twice
+    300% of assumed        -23,898.53   -6,759.50  December
+    500% of assumed        -42,285.02  -12,545.82  December
+
+    VERDICT
+    With fatigue as assumed, "Twice" wins by 4,791.50.
+    No lower fatigue was tested.
+    If fatigue is 35% higher (135% of assumed), "December" wins instead.
+    Take these as rough: with another seed, or at an untried percentage, the winner may change sooner.
+    No calendar is dependable: none leads in every fatigue test, from 100% to 500% of assumed.
+    """)
+}
+
+test "so are handfuls with too many people for a hundred reruns" with scenarios {
+  groups = List.filled_by(21, at => {
+    givers("Family {at + 1}", 4, gift: 200, rates: (0.25, 0.1), fatigue: 0.05 + 0.01 * F64(at))
+  })
+
+  plan = plan_of(groups, [appeals("Every month", every_month), appeals("Quarterly", [3, 6, 9, 12])])
+  expect_output("--mix", Plan { ..plan, fatigue_tests: [50] }, """
+    NET INCOME BY GROUP  Every month  Quarterly         Send
+    Family 1               10,331.94   4,545.95  Every month
+    Family 2                9,990.27   4,362.37  Every month
+    Family 3                7,373.41   2,053.78  Every month
+    Family 4                8,733.20   3,630.83  Every month
+    Family 5                9,712.02   4,702.96  Every month
+    Family 6                7,452.04   4,729.00  Every month
+    Family 7                5,668.10   1,832.66  Every month
+    Family 8                5,824.30   1,780.76  Every month
+    Family 9                5,971.70   4,388.14  Every month
+    Family 10               6,424.40   3,132.81  Every month
+    Family 11               5,884.14   2,363.29  Every month
+    Family 12               5,467.54   4,606.13  Every month
+    Family 13               2,809.67   1,034.92  Every month
+    Family 14               4,002.78   4,210.80  Every month
+    Family 15               3,324.10   2,883.45  Every month
+    Family 16               6,707.82   3,825.33  Every month
+    Family 17               2,819.24   1,687.52  Every month
+    Family 18               1,576.18   1,778.32  Every month
+    Family 19               3,736.95   2,511.42  Every month
+    Family 20               2,024.74   1,712.47  Every month
+    Family 21               3,104.56   1,316.53  Every month
+    Each group keeps "Every month" unless another calendar beats it there by more than luck.
+    No group switches, so there is no mix to test.
+
+    Ten years of 84 invented supporters (seed 1)
+
+    INCOME           Raised  Mailing cost  Net income  Net in year 1  Net in year 10
+    Every month  127,507.10      8,568.00  118,939.10      34,891.91        7,896.63
+    Quarterly     65,945.44      2,856.00   63,089.44      13,866.65        3,977.04
+
+    SUPPORTERS   Remaining  Monthly  Lapsed  Opted out  Worn out  Contacts  Held back
+    Every month         39        0      45          0        83    10,080          0
+    Quarterly           25        0      59          0        64     3,360          0
+    People are counted at the end of year 10. Remaining: not lapsed, so it includes Monthly.
+    Worn out: opted out, or under half their first interest in any month of year 10.
+    Held back: contacts that a cap stopped.
+
+    NET INCOME BY FATIGUE  Every month  Quarterly       Leader
+    50% of assumed          214,126.02  93,034.11  Every month
+    As assumed              118,939.10  63,089.44  Every month
+
+    VERDICT
+    With fatigue as assumed, "Every month" wins by 55,849.66.
+    It still wins if fatigue is 50% lower, the furthest tested.
+    No higher fatigue was tested.
+    "Every month" is dependable: it leads in every fatigue test, from 50% to 100% of assumed.
+    """)
 }

@@ -6,6 +6,7 @@ import ./plan { Assumptions, Calendar, Costs, Group, Mailing, Plan }
 import ./samples { sending }
 
 const busy_december_csv: [u8] = embed "../test/busy-december.csv"
+const card_failed_csv: [u8] = embed "../test/card-failed.csv"
 
 const no_surprises = Assumptions { warmth: 0.0, spread: 0.0, cancel: 0.0, payment_failure: 0.0 }
 
@@ -246,6 +247,74 @@ test "a lapsed supporter's gift is thanked" with scenarios {
     "Twice a year with thanks" leads in every fatigue test, from 50% to 200% of assumed.
     No calendar is dependable, though, since a lead marked close could be luck.
     """)
+}
+
+// Reminders, asks and thank-yous all compete for a few places under the cap.
+fn tight_caps() -> Plan {
+  keen = Group { ..donors("Donors", 20), response: 0.3, lapsed_response: 0.1 }
+  groups = [
+    Group { ..keen, monthly_gift: 10, opt_out: 0.004, fatigue: 0.06 },
+    Group {
+      ..keen,
+      name: "Card failed",
+      supporters: 25,
+      starts_as: :payment_failed,
+      gift: 30,
+      monthly_gift: 15,
+      opt_out: 0.01,
+      yearly_cap: 4,
+    },
+  ]
+  mailings: List<Mailing> = [sending(:appeal, [3, 6, 9, 12]), sending(:monthly_ask, [5])]
+  calendars = [
+    Calendar { name: "Quarterly", mailings },
+    Calendar { name: "With thanks", mailings, thank_gifts: true },
+  ]
+  Plan { ..plan_of(3, Assumptions {}, groups, calendars), yearly_cap: 6, fatigue_tests: [25, 50] }
+}
+
+test "under a tight cap, thanks hold more contacts back" with scenarios {
+  expect_output("", tight_caps(), """
+    Ten years of 45 invented supporters (seed 3)
+
+    INCOME          Raised  Mailing cost  Net income  Net in year 1  Net in year 10
+    Quarterly    23,649.55      1,398.95   22,250.60       5,051.10        1,188.41
+    With thanks  25,369.49      1,464.60   23,904.89       4,988.02        1,183.41
+
+    SUPPORTERS   Remaining  Monthly  Lapsed  Opted out  Worn out  Contacts  Held back
+    Quarterly           24        4      21         20        21     1,570         97
+    With thanks         23        4      22         19        19     1,678        283
+    People are counted at the end of year 10. Remaining: not lapsed, so it includes Monthly.
+    Worn out: opted out, or under half their first interest in any month of year 10.
+    Held back: contacts that a cap stopped.
+
+    NET INCOME BY FATIGUE  Quarterly  With thanks               Leader
+    25% of assumed         28,120.35    29,214.03  With thanks (close)
+    50% of assumed         26,493.21    26,691.99  With thanks (close)
+    As assumed             22,250.60    23,904.89  With thanks (close)
+    Close: the lead is small enough to be luck, so another seed could change it.
+
+    VERDICT
+    With fatigue as assumed, "With thanks" wins by 1,654.29, which could be luck.
+    It still wins if fatigue is 75% lower, the furthest tested.
+    No higher fatigue was tested.
+    "With thanks" leads in every fatigue test, from 25% to 100% of assumed.
+    No calendar is dependable, though, since a lead marked close could be luck.
+    """)
+}
+
+test "a group whose payments have failed gets its reminders under that cap too" with scenarios {
+  expect run("--group 'card failed' --csv", json.encode(tight_caps()))
+    == CommandResult { stdout: card_failed_csv.utf8_lossy() }
+}
+
+test "a calendar that thanks gifts still needs a name of its own" with scenarios {
+  var plan = tight_caps()
+  plan.calendars[1].name = "QUARTERLY "
+  expect run("", json.encode(plan)) == CommandResult {
+    exit_code: 1,
+    stderr: "goodwill: plan.json: two calendars are named \"QUARTERLY\"\n",
+  }
 }
 
 test "a thank_gifts that isn't true or false exits with 1" with scenarios {
