@@ -1,10 +1,12 @@
 // A slow, plain version of the rules in README.md, compared with the simulation on generated plans.
 // It shares only the plan's types and the dice with the real code.
+import ./appeal_cases { givers, plan_of }
 import ./luck { Luck }
 import ./noise { Noise }
 import ./plan { Calendar, GivingState, Group, Money, Percent, Plan }
 import ./random_plans { any_mix, any_plan }
 import ./reruns { rerun_noise }
+import ./samples { appeals }
 import ./scope { Scope }
 import ./scores { Scores }
 import ./simulation { simulate_plan }
@@ -245,13 +247,20 @@ data PlainGroup {
 // Every group that counts.
 data PlainRuns { groups: List<PlainGroup> }
 
-// Generated groups are all small enough to be rerun this often.
+// No plan here has handfuls with over 80 people in all, which would be rerun less.
+table rerun_count(supporters: Int) -> Int {
+  1..=4       => 100
+  5..=1000    => 8
+  1001..=2000 => 4
+  2001..=4000 => 2
+  else        => 0
+}
+
 fn PlainTrial.runs(self) -> PlainRuns {
   var groups = List<PlainGroup>()
   for at, group in @plan.groups {
     if @only is not none and @only != at { continue }
-    reruns = if group.supporters <= 4 { 100 } else { 8 }
-    runs = List.filled_by(1 + reruns, run => {
+    runs = List.filled_by(1 + rerun_count(group.supporters), run => {
       @run(at, run).map(diaries => diaries.map(diary => diary.net()))
     })
 
@@ -269,7 +278,7 @@ fn variance_of(gaps: [Int]) -> F64 {
 
 // The largest lead, in cents, that's close.
 fn PlainRuns.limit_of_luck(self, leader: Int, rival: Int) -> Int {
-  var of_handfuls = 0.0, of_own_people = 0.0, of_reruns = 0.0
+  var of_handfuls = 0.0, of_large_groups = 0.0, of_own_people = 0.0, of_reruns = 0.0
   var setbacks = List.filled(100, 0)  // how much of the lead each rerun of the handfuls takes away
   var missed_gift = 0
   for PlainGroup { group, runs, answers } in @groups {
@@ -283,14 +292,17 @@ fn PlainRuns.limit_of_luck(self, leader: Int, rival: Int) -> Int {
     if people <= 4 {
       of_handfuls += F64(people) * variance_of(gaps.flat_map(run => run))
       for at, rerun in gaps[1..] { setbacks[at] += gaps[0].sum() - rerun.sum() }
+    } else if people > 4000 {
+      of_large_groups += F64(people) * variance_of(gaps[0])
     } else {
       of_own_people += F64(people) * variance_of(gaps[0])
-      of_reruns += F64(people) * gaps[1..].sum(run => variance_of(run)) / 8.0
+      of_reruns += F64(people) * gaps[1..].sum(run => variance_of(run)) / F64(gaps.size - 1)
     }
   }
 
   often_undone = setbacks.filter(lead => setbacks.count(setback => setback >= lead) > 10)
-  two_deviations = whole(2.0 * (of_handfuls + max(of_own_people, of_reruns)).sqrt())
+  variance = of_handfuls + of_large_groups + max(of_own_people, of_reruns)
+  two_deviations = whole(2.0 * variance.sqrt())
   max(max(two_deviations, missed_gift), often_undone.max() else panic("all of them undo the least"))
 }
 
@@ -377,6 +389,18 @@ test "so does each group's, with the luck it has in the whole plan" (seed: Int, 
 test "so does any mix's, and the luck in its leads" (seed: Int, percent: Percent) {
   plan = any_plan(seed)
   _ = expect_same_as_plain(plan, percent, Scope { mix: any_mix(plan) })
+}
+
+// With one seed the small groups' own people differ more than their reruns do, and with the other
+// they differ less.
+test "so does a plan with a group of every size, which is too large to generate" {
+  set_time_limit(120s)
+  groups = [3, 40, 1001, 2001, 4001].map(supporters => {
+    givers("Donors", supporters, gift: 35, rates: (0.2, 0.1), fatigue: 0.05)
+  })
+
+  plan = plan_of(groups, [appeals("Twice", [6, 12]), appeals("December", [12])])
+  _ = expect_same_as_plain(Plan { ..plan, seed: each(1, 2) }, 100)
 }
 
 test "the plain version agrees at every default fatigue test, on leads of each kind" {

@@ -1,5 +1,6 @@
 import server/scenarios
 import ./appeal_cases { expect_output, givers, plan_of }
+import ./luck { Luck }
 import ./plan { Group, as_assumed }
 import ./samples { appeals, every_month, quiet_group, quiet_plan }
 import ./simulation { simulate_plan }
@@ -14,20 +15,62 @@ fn coin_tossers(sizes: [Int]) -> Plan {
   Plan { ..quiet_plan(quiet_group()), groups, calendars }
 }
 
-// Whether the limit of luck is within a fifth of what it is for this many of those people.
+// What each of these people gives to the ten appeals, in cents, read straight from their dice.
+fn gifts_of(first_id: Int, people: Int) -> List<Int> {
+  List.filled_by(people, at => {
+    luck = Luck.new(1, first_id + at)
+    5000 * List.filled_by(10, year => luck.roll(:gives, 12 * year + 11)).count(roll => roll < 0.5)
+  })
+}
+
+// The variance of the total from this many supporters, if they differ as these gifts do.
+fn variance_of_total(supporters: Int, gifts: [Int]) -> F64 {
+  mean = F64(gifts.sum()) / F64(gifts.size)
+  F64(supporters) * gifts.sum(gift => (F64(gift) - mean).powi(2)) / F64(gifts.size - 1)
+}
+
+// Whether the largest lead that luck could explain is two standard deviations, to the cent.
+fn has_variance(noise: Noise, variance: F64) -> Bool {
+  cents = 2.0 * variance.sqrt()
+  is_explained(noise, cents) and not is_explained(noise, cents + 1.0)
+}
+
+// Whether the limit of luck is within a fifth of what theory says for this many of those people.
 fn is_noise_of(noise: Noise, people: Int) -> Bool {
   cents = 2.0 * 5000.0 * (F64(people) * 10.0 / 4.0).sqrt()
   is_explained(noise, 0.8 * cents) and not is_explained(noise, 1.2 * cents)
 }
 
 fn is_explained(noise: Noise, cents: F64) -> Bool {
-  noise.could_explain(1, 0, Money.units(cents.round().to_int() else panic("it's small")))
+  noise.could_explain(1, 0, Money.units(cents.floor().to_int() else panic("it's small")))
 }
 
-test "a group of up to 4,000 counts once, however often it's rerun, and a larger one isn't rerun" {
-  supporters = each(1, 4, 5, 1000, 1001, 2000, 2001, 4000, 4001)
-  noise = rerun_noise(coin_tossers([supporters]), as_assumed)
-  expect if supporters <= 4000 { is_noise_of(noise, supporters) } else { noise == Noise.new(2) }
+test "a handful counts exactly once, by its own people and a hundred reruns together" {
+  supporters = each(1, 2, 3, 4)
+  plan = coin_tossers([supporters])
+  noise = rerun_noise(plan, as_assumed)
+  expect has_variance(noise, variance_of_total(supporters, gifts_of(0, 101 * supporters)))
+  expect is_noise_of(noise, supporters)
+  expect has_variance(simulate_plan(plan, as_assumed).survey.noise, 0.0)
+}
+
+test "a group of up to 4,000 counts exactly once, however often it's rerun" {
+  (supporters, count) = each((5, 8), (1000, 8), (1001, 4), (2000, 4), (2001, 2), (4000, 2))
+  plan = coin_tossers([supporters])
+  by_run = List.filled_by(1 + count, run => {
+    variance_of_total(supporters, gifts_of(run * supporters, supporters))
+  })
+
+  noise = rerun_noise(plan, as_assumed)
+  expect has_variance(noise, by_run[1..].sum() / F64(count)) and is_noise_of(noise, supporters)
+  expect has_variance(simulate_plan(plan, as_assumed).survey.noise, by_run[0])
+}
+
+test "a larger group counts exactly once too, and isn't rerun" {
+  plan = coin_tossers([4001])
+  expect rerun_noise(plan, as_assumed) == Noise.new(2)
+  own = simulate_plan(plan, as_assumed).survey.noise
+  expect has_variance(own, variance_of_total(4001, gifts_of(0, 4001)))
 }
 
 test "groups of every size count once in the whole, with their own people and their reruns" {
