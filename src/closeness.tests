@@ -5,14 +5,14 @@ import ./appeal_cases { givers, plan_of }
 import ./mix { choose_mix }
 import ./plan { Assumptions, Group, Money, Plan, Rate, as_assumed }
 import ./random_plans { any_mix, any_plan }
-import ./reruns { rerun_noise }
 import ./samples { appeals, quiet_group, quiet_plan, sending }
 import ./scope { Scope, whole_plan }
 import ./scores { Scores }
 import ./simulation { simulate_plan }
+import ./study { scores_under }
 
 fn scores_of(plan: Plan, scope: Scope = whole_plan) -> Scores {
-  simulate_plan(plan, as_assumed, scope).scores(rerun_noise(plan, as_assumed, scope))
+  scores_under(plan, as_assumed, scope)
 }
 
 fn sure(rate: Rate) -> Rate {

@@ -2,21 +2,17 @@
 part mix_proofs
 
 import parallel
+import ./comparison { Comparison, compare_calendars }
 import ./lineup { own_calendar }
-import ./noise { Noise }
 import ./outcome { net_cents }
 import ./plan { Money, Plan, as_assumed }
-import ./reruns { rerun_noise }
 import ./scope { Scope }
 import ./simulation { Simulation, simulate_plan }
 import ./tally { first_id, group_net, net_is_tallied, net_over, nets_add_up }
 
-// What each of the plan's calendars nets from one group, and how much of each gap could be luck.
-pub data GroupResult { nets: List<Money>, noise: Noise }
-
 // Calendars are known by their place in the plan.
 pub type Mix {
-  pub readonly groups: List<GroupResult>,
+  pub readonly groups: List<Comparison>,  // the plan's calendars, compared in each group alone
   pub readonly start: Int,
   pub readonly chosen: List<Int>,  // one calendar for each group
 }
@@ -28,16 +24,12 @@ pub type Mix {
   }
 
 // The cents that one calendar nets from all of these groups.
-pub spec fn total_net(groups: [GroupResult], calendar: Int) -> Int {
+pub spec fn total_net(groups: [Comparison], calendar: Int) -> Int {
   groups.sum(group => group.cents(calendar))
 }
 
-pub spec fn GroupResult.cents(self, calendar: Int) -> Int {
-  if @nets.get(calendar) is some(net) { net.units } else { 0 }
-}
-
 // Whether `start` nets the most of the first `count` calendars, and is the first that does.
-pub spec fn is_best_start(groups: [GroupResult], count: Int, start: Int) -> Bool {
+pub spec fn is_best_start(groups: [Comparison], count: Int, start: Int) -> Bool {
   0 <= start < count and every rival in 0..count {
     total_net(groups, rival) < total_net(groups, start)
       or (total_net(groups, rival) == total_net(groups, start) and start <= rival)
@@ -46,13 +38,13 @@ pub spec fn is_best_start(groups: [GroupResult], count: Int, start: Int) -> Bool
 
 // A group switches only to a calendar that beats the start by more than luck. It takes the one of
 // those that nets the most, or the first if they tie.
-spec fn GroupResult.is_best_choice(self, start: Int, chosen: Int) -> Bool {
-  0 <= start < @nets.size
-    and 0 <= chosen < @nets.size
-    and (chosen == start or @is_better(chosen, start) == true)
-    and every rival, net in @nets {
-      if @is_better(rival, start) == true {
-        net < @nets[chosen] or (net == @nets[chosen] and chosen <= rival)
+spec fn is_best_choice(group: Comparison, start: Int, chosen: Int) -> Bool {
+  0 <= start < group.nets.size
+    and 0 <= chosen < group.nets.size
+    and (chosen == start or is_better(group, chosen, start) == true)
+    and every rival, net in group.nets {
+      if is_better(group, rival, start) == true {
+        net < group.nets[chosen] or (net == group.nets[chosen] and chosen <= rival)
       }
     }
 }
@@ -67,76 +59,60 @@ pub fn choose_mix(plan: Plan) -> Mix {
   }
 
   claim is_best_start(result.groups, plan.calendars.size, result.start)
-  claim every at, group in result.groups { group.is_best_choice(result.start, result.chosen[at]) }
+  claim every at, group in result.groups { is_best_choice(group, result.start, result.chosen[at]) }
 
   groups = parallel.filled_by(plan.groups.size, group => group_result(plan, group))
   Mix.new(groups, plan.calendars.size)
 }
 
-fn group_result(plan: Plan, group: Int) -> GroupResult {
+fn group_result(plan: Plan, group: Int) -> Comparison {
   // A group is judged as `--group` judges it, by its own people and reruns with fatigue as assumed.
-  spec own = simulate_plan(plan, as_assumed, Scope { group })
+  claim identical(result, compare_calendars(plan, as_assumed, Scope { group }))
   claim result.nets.size == plan.calendars.size
   claim every at in 0..plan.calendars.size { result.cents(at) == group_net(plan, at, group) }
-  claim identical(result.noise, own.survey.noise.plus(rerun_noise(plan, as_assumed, Scope {
-    group,
-  })))
 
-  simulation = simulate_plan(plan, as_assumed, Scope { group })
-  prove every at, outcome in simulation.outcomes {
+  comparison = compare_calendars(plan, as_assumed, Scope { group })
+  prove every at, outcome in simulate_plan(plan, as_assumed, Scope { group }).outcomes {
     net_cents(outcome.months) == group_net(plan, at, group)
   } by {
     net_is_tallied(outcome, plan, none, at, first_id(plan, group), first_id(plan, group + 1))
   }
 
-  GroupResult {
-    nets: simulation.outcomes.map(outcome => outcome.net()),
-    noise: simulation.survey.noise.plus(rerun_noise(plan, as_assumed, Scope { group })),
-  }
+  comparison
 }
 
-fn Mix.new(take groups: List<GroupResult>, calendar_count: Size) -> Mix {
+fn Mix.new(take groups: List<Comparison>, calendar_count: Size) -> Mix {
   claim identical(result.groups, old groups)
   claim is_best_start(result.groups, calendar_count, result.start)
-  claim every at, group in result.groups { group.is_best_choice(result.start, result.chosen[at]) }
+  claim every at, group in result.groups { is_best_choice(group, result.start, result.chosen[at]) }
 
   totals = List.filled_by(calendar_count, calendar => groups.sum(group => group.nets[calendar]))
   start = totals.find_max_by(net => net) else panic("a plan has calendars")
-  chosen = groups.map(group => group.choose(start))
+  chosen = groups.map(group => choose(group, start))
   Mix { groups, start, chosen }
 }
 
-// Whether `calendar` nets more than `start`, by more than luck.
-fn GroupResult.beats(self, calendar: Int, start: Int) -> Bool {
-  // Other claims call this, so they wouldn't notice a slip in it.
-  claim result
-    == (@nets[calendar] > @nets[start]
-      and not @noise.could_explain(calendar, start, @nets[calendar] - @nets[start]))
-
-  gain = @nets[calendar] - @nets[start]
-  gain > 0 and not @noise.could_explain(calendar, start, gain)
-}
-
 // Only claims call this. The result is optional because a proof takes it as none after a panic.
-fn GroupResult.is_better(self, calendar: Int, start: Int) -> Bool? { @beats(calendar, start) }
+fn is_better(group: Comparison, calendar: Int, start: Int) -> Bool? { group.beats(calendar, start) }
 
-fn GroupResult.choose(self, start: Int) -> Int {
-  require 0 <= start < @nets.size
-  claim @is_best_choice(start, result)
+fn choose(group: Comparison, start: Int) -> Int {
+  require 0 <= start < group.nets.size
+  claim is_best_choice(group, start, result)
 
   var best = start
-  for calendar, net in @nets {
-    invariant 0 <= best < @nets.size
-      and (best == start or (best < calendar and @beats(best, start)))
+  for calendar, net in group.nets {
+    invariant 0 <= best < group.nets.size
+      and (best == start or (best < calendar and group.beats(best, start)))
 
     // So far, `best` is the first of the highest among those that beat the start.
     invariant every rival in 0..calendar {
-      if @beats(rival, start) {
-        @nets[rival] < @nets[best] or (@nets[rival] == @nets[best] and best <= rival)
+      if group.beats(rival, start) {
+        group.nets[rival] < group.nets[best]
+          or (group.nets[rival] == group.nets[best] and best <= rival)
       }
     }
 
-    if @beats(calendar, start) and net > @nets[best] { best = calendar }
+    if group.beats(calendar, start) and net > group.nets[best] { best = calendar }
   }
 
   best

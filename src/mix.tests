@@ -1,13 +1,13 @@
 import ./model { plain_mix }
+import ./noise { noise_of }
 import ./plan { Group }
 import ./random_plans { any_divided_plan, any_plan }
 import ./samples { appeals, quiet_group, quiet_plan }
 
 // Luck could explain a gap of up to twice the difference between two calendars' `swings`.
-fn result_of(nets: [Money], swings: [Money] = [0, 0, 0]) -> GroupResult {
-  var noise = Noise.new(nets.size)
-  noise.record(:own, (a, b) => F64((swings[a] - swings[b]).units).powi(2))
-  GroupResult { nets, noise }
+fn result_of(nets: [Money], swings: [Money] = [0, 0, 0]) -> Comparison {
+  noise = noise_of(nets.size, (a, b) => F64((swings[a] - swings[b]).units).powi(2))
+  Comparison { nets, noise }
 }
 
 test "groups start on the best calendar for them all, and a tie goes to the first" {
@@ -17,17 +17,17 @@ test "groups start on the best calendar for them all, and a tie goes to the firs
 }
 
 test "a group switches only for a gain that luck can't explain" {
-  expect result_of([0, 10, 0], [0, 5, 0]).choose(0) == 0
-  expect result_of([0, 10.01, 0], [0, 5, 0]).choose(0) == 1
-  expect result_of([-100, 0, -100]).choose(1) == 1
-  expect result_of([7, 7, 7]).choose(2) == 2
+  expect choose(result_of([0, 10, 0], [0, 5, 0]), 0) == 0
+  expect choose(result_of([0, 10.01, 0], [0, 5, 0]), 0) == 1
+  expect choose(result_of([-100, 0, -100]), 1) == 1
+  expect choose(result_of([7, 7, 7]), 2) == 2
 }
 
 test "it takes the best of those, even if that's no clear lead over the next, or isn't the top" {
-  expect result_of([0, 50, 51], [0, 5, -5]).choose(0) == 2
-  expect result_of([0, 50, 99], [0, 5, 60]).choose(0) == 1
-  expect result_of([99, 50, 0], [60, 5, 0]).choose(2) == 1
-  expect result_of([50, 0, 50]).choose(1) == 0
+  expect choose(result_of([0, 50, 51], [0, 5, -5]), 0) == 2
+  expect choose(result_of([0, 50, 99], [0, 5, 60]), 0) == 1
+  expect choose(result_of([99, 50, 0], [60, 5, 0]), 2) == 1
+  expect choose(result_of([50, 0, 50]), 1) == 0
 }
 
 test "there's a mix to test only if some group switches" {

@@ -1,11 +1,11 @@
 // A slow, plain version of the rules in README.md, compared with the simulation on generated plans.
 // It shares only the plan's types and the dice with the real code.
 import ./appeal_cases { givers, plan_of }
+import ./comparison { Comparison, compare_calendars }
 import ./luck { Luck }
 import ./noise { Noise }
 import ./plan { Calendar, GivingState, Group, Money, Percent, Plan }
 import ./random_plans { any_mix, any_plan }
-import ./reruns { rerun_noise }
 import ./samples { appeals }
 import ./scope { Scope }
 import ./scores { Scores }
@@ -362,8 +362,7 @@ fn expect_same_as_plain(plan: Plan, percent: Percent, scope: Scope = Scope {}) -
   }
 
   // Few leads are near the limit of luck, so check the limit itself for each pair.
-  reruns = rerun_noise(plan, percent, scope)
-  noise = simulation.survey.noise.plus(reruns)
+  Comparison { nets, noise } = compare_calendars(plan, percent, scope)
   runs = plain.runs()
   for a in 0..plain.outcomes.size {
     for b in 0..plain.outcomes.size {
@@ -371,7 +370,7 @@ fn expect_same_as_plain(plan: Plan, percent: Percent, scope: Scope = Scope {}) -
     }
   }
 
-  scores = simulation.scores(reruns)
+  scores = Scores.new(nets, noise)
   expect scores.nets.map(net => net.units) == plain.nets()
   expect scores.leader() == plain.leader() and scores.is_close == plain.is_close()
   scores

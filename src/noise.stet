@@ -1,94 +1,87 @@
-// How much of the gap between two calendars could be luck.
-//
-// Each supporter is drawn on their own, so a gap's variance from seed to seed is the sum of theirs.
-import ./plan { Money }
+// Whether a lead could be luck. README.md gives three rules for that, under "Close leads", and they
+// are all here, in its order. survey.stet and reruns.stet gather what they need.
+import ./plan { Group, Money }
+import ./reruns { Reruns }
+import ./supporter { Appeals }
+import ./survey { Survey }
+import ./variance { Variances }
 
-// A small group's variance is estimated twice, from its own people and from its reruns. Any other
-// group has only one estimate.
-pub type Estimate = own | reruns | only
+pub type Noise { variances: Variances, handfuls: HandfulRuns, missed_gifts: MissedGifts }
 
-// In square cents. `only` estimates always count, and of the other two totals, the larger does.
-data Variance { own: F64 = 0.0, reruns: F64 = 0.0, only: F64 = 0.0 }
-
-pub type Noise {
-  variances: List<List<Variance>>,  // `[a][b]`, for b below a, is for the gap between those two
-  stakes: List<List<Money>>,  // `[leader][rival]` is the most that one turn of luck could undo
+// It takes both the plan's own people and the reruns to judge a lead.
+pub fn Noise.new(survey: Survey, reruns: Reruns) -> Noise {
+  var variances = copy survey.variances
+  variances.add(reruns.variances)
+  Noise { variances, handfuls: reruns.handfuls, missed_gifts: survey.missed_gifts }
 }
 
-pub fn Noise.new(calendar_count: Size) -> Noise {
-  Noise {
-    variances: List.filled_by(calendar_count, at => List.filled(at, Variance {})),
-    stakes: List.filled(calendar_count, List.filled(calendar_count, Money(0))),
-  }
+pub fn Noise.could_explain(self, leader: Int, rival: Int, lead: Money) -> Bool {
+  require leader != rival
+
+  is_within_two_deviations(lead, @variances.deviation(leader, rival))
+    or @handfuls.often_undo(leader, rival, lead)
+    or @missed_gifts.could_undo(leader, rival, lead)
 }
 
-// `variance(a, b)`, for b below a, is what some supporters add to that gap's.
-pub fn Noise.record(edit self, estimate: Estimate, variance: fn(Int, Int) -> F64) {
-  for a, edit row in @variances {
-    for b, edit total in row {
-      match estimate {
-        :own => total.own += variance(a, b)
-        :reruns => total.reruns += variance(a, b)
-        :only => total.only += variance(a, b)
-      }
+// Rule 1: it's within two standard deviations, which luck exceeds about one time in twenty.
+fn is_within_two_deviations(lead: Money, deviation: F64) -> Bool {
+  F64(lead.abs().units) <= 2.0 * deviation
+}
+
+// `nets[run][calendar]` is the total from all the handfuls, which are the groups of four or fewer.
+// Run 0 has their own people. If there are no handfuls, it has no reruns.
+pub type HandfulRuns { nets: List<List<Money>> }
+
+pub fn HandfulRuns.new(calendar_count: Size, reruns: Int) -> HandfulRuns {
+  HandfulRuns { nets: List.filled(1 + reruns, List.filled(calendar_count, Money(0))) }
+}
+
+pub fn HandfulRuns.record(edit self, run: Int, nets: [Money]) {
+  for calendar, net in nets { @nets[run][calendar] += net }
+}
+
+pub fn HandfulRuns.add(edit self, other: HandfulRuns) {
+  for run, nets in other.nets { @record(run, nets) }
+}
+
+// Rule 2: one major donor's luck often undoes it. That is, over a tenth of the reruns would tie or
+// overturn it, in place of the plan's own handfuls. One donor's luck is so lopsided that it can
+// often undo a lead of over two standard deviations.
+fn HandfulRuns.often_undo(self, leader: Int, rival: Int, lead: Money) -> Bool {
+  own_gap = @nets[0][leader] - @nets[0][rival]
+  reruns = @nets[1..]
+  undoing = reruns.count(nets => own_gap - (nets[leader] - nets[rival]) >= lead)
+  undoing > reruns.size.ceil_div(10)
+}
+
+// `largest[leader][rival]` is the largest gift that the rival may have missed in any one group.
+// Different groups' gifts don't add up.
+pub type MissedGifts { largest: List<List<Money>> }
+
+pub fn MissedGifts.new(calendar_count: Size) -> MissedGifts {
+  MissedGifts { largest: List.filled(calendar_count, List.filled(calendar_count, Money(0))) }
+}
+
+// If a rival asks a group more often and nobody gives, though they could have, it may only have
+// missed a gift that's too rare to turn up even in the reruns. `appeals` has each calendar's to the
+// whole group.
+pub fn MissedGifts.record(edit self, group: Group, appeals: [Appeals]) {
+  could_give = group.response > 0.0 or group.lapsed_response > 0.0
+  for leader, edit row in @largest {
+    for rival, edit gift in row {
+      asked_in_vain = appeals[rival].sent > appeals[leader].sent and appeals[rival].answered == 0
+      if could_give and asked_in_vain { gift = max(gift, group.gift) }
     }
   }
 }
 
-// A lead of up to `stake(leader, rival)` is close, whatever its variance. Stakes don't add up.
-pub fn Noise.raise_stakes(edit self, stake: fn(Int, Int) -> Money) {
-  for leader, edit row in @stakes {
-    for rival, edit highest in row { highest = max(highest, stake(leader, rival)) }
+pub fn MissedGifts.add(edit self, other: MissedGifts) {
+  for leader, edit row in @largest {
+    for rival, edit gift in row { gift = max(gift, other.largest[leader][rival]) }
   }
 }
 
-pub fn Noise.add(edit self, other: Noise) {
-  @record(:own, (a, b) => other.variances[a][b].own)
-  @record(:reruns, (a, b) => other.variances[a][b].reruns)
-  @record(:only, (a, b) => other.variances[a][b].only)
-  @raise_stakes((leader, rival) => other.stakes[leader][rival])
-}
-
-pub fn Noise.plus(take self, other: Noise) -> Noise {
-  @add(other)
-  self
-}
-
-// Whether a lead is within its stake, or within two standard deviations, which luck exceeds about
-// one time in twenty.
-pub fn Noise.could_explain(self, leader: Int, rival: Int, lead: Money) -> Bool {
-  require leader != rival
-
-  variance = @variances[max(leader, rival)][min(leader, rival)]
-  deviation = (variance.only + max(variance.own, variance.reruns)).sqrt()
-  lead <= @stakes[leader][rival] or F64(lead.abs().units) <= 2.0 * deviation
-}
-
-test "luck could explain up to twice the root of the summed variances" {
-  var noise = Noise.new(3), more = Noise.new(3)
-  noise.record(:own, (a, b) => if a == b + 1 { 300.0.powi(2) } else { 0.0 })
-  more.record(:own, (a, b) => if a == b + 1 { 400.0.powi(2) } else { 0.0 })
-  noise.add(more)
-  expect noise.could_explain(0, 1, 10) and noise.could_explain(1, 2, -10)
-  expect not noise.could_explain(1, 0, 10.01)
-  expect not noise.could_explain(0, 2, 0.01)
-}
-
-test "of two estimates, the larger counts for each pair, along with the rest" {
-  var own = Noise.new(3), reruns = Noise.new(3)
-  own.record(:own, (a, _) => if a == 1 { 400.0.powi(2) } else { 1.0 })
-  reruns.record(:reruns, (a, _) => if a == 2 { 400.0.powi(2) } else { 1.0 })
-  reruns.record(:only, (_, _) => 300.0.powi(2))
-  both = own.plus(reruns)
-  rival = each(1, 2)
-  expect both.could_explain(0, rival, 10) and not both.could_explain(0, rival, 10.01)
-}
-
-test "the highest stake counts, and only for its own leader" {
-  var noise = Noise.new(2), more = Noise.new(2)
-  noise.raise_stakes((leader, _) => if leader == 0 { 30 } else { -5 })
-  more.raise_stakes((leader, _) => if leader == 0 { 20 } else { 0 })
-  noise.add(more)
-  expect noise.could_explain(0, 1, 30) and not noise.could_explain(0, 1, 30.01)
-  expect not noise.could_explain(1, 0, 0.01)
+// Rule 3: it could be one gift that never came.
+fn MissedGifts.could_undo(self, leader: Int, rival: Int, lead: Money) -> Bool {
+  lead <= @largest[leader][rival]
 }

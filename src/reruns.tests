@@ -1,5 +1,6 @@
 import server/scenarios
 import ./appeal_cases { expect_output, givers, plan_of }
+import ./comparison { compare_calendars }
 import ./luck { Luck }
 import ./plan { Group, as_assumed }
 import ./samples { appeals, every_month, quiet_group, quiet_plan }
@@ -29,29 +30,23 @@ fn variance_of_total(supporters: Int, gifts: [Int]) -> F64 {
   F64(supporters) * gifts.sum(gift => (F64(gift) - mean).powi(2)) / F64(gifts.size - 1)
 }
 
-// Whether the largest lead that luck could explain is two standard deviations, to the cent.
-fn has_variance(noise: Noise, variance: F64) -> Bool {
-  cents = 2.0 * variance.sqrt()
-  is_explained(noise, cents) and not is_explained(noise, cents + 1.0)
+// Whether two standard deviations are the same for both, to the cent.
+fn has_variance(variances: Variances, variance: F64) -> Bool {
+  (2.0 * variances.deviation(1, 0)).floor() == (2.0 * variance.sqrt()).floor()
 }
 
-// Whether the limit of luck is within a fifth of what theory says for this many of those people.
-fn is_noise_of(noise: Noise, people: Int) -> Bool {
-  cents = 2.0 * 5000.0 * (F64(people) * 10.0 / 4.0).sqrt()
-  is_explained(noise, 0.8 * cents) and not is_explained(noise, 1.2 * cents)
-}
-
-fn is_explained(noise: Noise, cents: F64) -> Bool {
-  noise.could_explain(1, 0, Money.units(cents.floor().to_int() else panic("it's small")))
+// Whether a deviation is within a fifth of what theory says for this many of those people.
+fn is_deviation_of(variances: Variances, people: Int) -> Bool {
+  0.8 <= variances.deviation(1, 0) / (5000.0 * (F64(people) * 10.0 / 4.0).sqrt()) < 1.2
 }
 
 test "a handful counts exactly once, by its own people and a hundred reruns together" {
   supporters = each(1, 2, 3, 4)
   plan = coin_tossers([supporters])
-  noise = rerun_noise(plan, as_assumed)
-  expect has_variance(noise, variance_of_total(supporters, gifts_of(0, 101 * supporters)))
-  expect is_noise_of(noise, supporters)
-  expect has_variance(simulate_plan(plan, as_assumed).survey.noise, 0.0)
+  reruns = rerun_groups(plan, as_assumed).variances
+  expect has_variance(reruns, variance_of_total(supporters, gifts_of(0, 101 * supporters)))
+  expect is_deviation_of(reruns, supporters)
+  expect has_variance(simulate_plan(plan, as_assumed).survey.variances, 0.0)
 }
 
 test "a group of up to 4,000 counts exactly once, however often it's rerun" {
@@ -61,48 +56,40 @@ test "a group of up to 4,000 counts exactly once, however often it's rerun" {
     variance_of_total(supporters, gifts_of(run * supporters, supporters))
   })
 
-  noise = rerun_noise(plan, as_assumed)
-  expect has_variance(noise, by_run[1..].sum() / F64(count)) and is_noise_of(noise, supporters)
-  expect has_variance(simulate_plan(plan, as_assumed).survey.noise, by_run[0])
+  reruns = rerun_groups(plan, as_assumed).variances
+  expect has_variance(reruns, by_run[1..].sum() / F64(count))
+    and is_deviation_of(reruns, supporters)
+  expect has_variance(simulate_plan(plan, as_assumed).survey.variances, by_run[0])
 }
 
 test "a larger group counts exactly once too, and isn't rerun" {
   plan = coin_tossers([4001])
-  expect rerun_noise(plan, as_assumed) == Noise.new(2)
-  own = simulate_plan(plan, as_assumed).survey.noise
+  expect rerun_groups(plan, as_assumed) == Reruns.new(2)
+  own = simulate_plan(plan, as_assumed).survey.variances
   expect has_variance(own, variance_of_total(4001, gifts_of(0, 4001)))
 }
 
 test "groups of every size count once in the whole, with their own people and their reruns" {
   plan = coin_tossers(List.filled(1000, 4) + [4001, 2000, 2001])
-  own = simulate_plan(plan, as_assumed).survey.noise
-  expect is_noise_of(own, 8002) and is_noise_of(own.plus(rerun_noise(plan, as_assumed)), 12_002)
+  expect is_deviation_of(simulate_plan(plan, as_assumed).survey.variances, 8002)
+
+  // The limit of luck for all 12,002 people should be 17,322.
+  noise = compare_calendars(plan, as_assumed).noise
+  expect noise.could_explain(1, 0, 13_858) and not noise.could_explain(1, 0, 20_786)
 }
 
 test "the handfuls share 8,000 new people, but each is rerun 8 to 100 times" {
   (count, reruns) = each((1, 100), (20, 100), (21, 95), (250, 8), (1000, 8))
-  expect handful_reruns(coin_tossers(List.filled(count, 4) + [5])) == reruns
+  expect handful_rerun_count(coin_tossers(List.filled(count, 4) + [5])) == reruns
 }
 
-// Each group is the only one of its size, so no sum of floats depends on its order.
+// Each group is the only one of its size, so no sum of floats depends on its order. The total
+// starts from the handful, which alone has runs to keep.
 test "a group's reruns are the ones that it has in the whole plan, whatever the others' sizes" {
   plan = coin_tossers([4001, 3, each(5, 1001, 2001)])
-  var total = Noise.new(2)
-  for group in 0..plan.groups.size { total.add(rerun_noise(plan, 100, Scope { group })) }
-  expect total == rerun_noise(plan, 100) and total != Noise.new(2)
-}
-
-test "a lead is at stake if over a tenth of the reruns, rounded up, would undo it" {
-  (count, allowed) = each((100, 10), (95, 10), (8, 1))
-  var handfuls = Handfuls.new(2, count)
-  handfuls.add_nets(0, [50, 0])
-  for run in 1..=count {
-    handfuls.add_nets(run, [if run <= allowed { 20 } else { 50 }, 0])
-  }
-
-  expect handfuls.setback(0, 1) == 0
-  handfuls.add_nets(count, [0, 10])
-  expect handfuls.setback(0, 1) == 10 and handfuls.setback(1, 0) == 0
+  var total = rerun_groups(plan, 100, Scope { group: 1 })
+  for group in [0, 2] { total.add(rerun_groups(plan, 100, Scope { group })) }
+  expect total == rerun_groups(plan, 100) and total.variances != Variances.new(2)
 }
 
 test "groups that are rerun four times, twice and never are judged together" with scenarios {

@@ -77,10 +77,3 @@ expect Scores { nets: [-3, -7] }.leader() == 0
 expect Scores { nets: [7, 3, 7] }.leader() is none
 expect Scores { nets: [3, 3, 3.01] }.leader() == 2
 expect Scores { nets: [] }.leader() is none
-
-test "a lead is close if luck could explain it against any rival, and not just the second" {
-  var noise = Noise.new(3)
-  noise.record(:own, (a, _) => if a == 2 { 5000.0.powi(2) } else { 0.0 })
-  expect Scores.new([200, 199, 100], noise).is_close
-  expect not Scores.new([200, 199, 99], noise).is_close
-}

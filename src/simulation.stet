@@ -3,11 +3,9 @@ import parallel
 import ./contact_log { month_count }
 import ./life { Figure }
 import ./lineup { Lineup }
-import ./noise { Noise }
-import ./outcome { Outcome, net_cents }
+import ./outcome { Outcome }
 import ./plan { Money, Percent, Plan }
 import ./scope { Scope, whole_plan }
-import ./scores { Scores }
 import ./supporter { Appeals, Supporter }
 import ./survey { Survey }
 import ./tally { Tally, first_id, headcount }
@@ -126,18 +124,6 @@ fn Simulation.add(edit self, other: Simulation) {
 
   for at, outcome in other.outcomes { @outcomes[at].add(outcome) }
   @survey.add(other.survey)
-}
-
-// `reruns` is what new people show about luck.
-pub fn Simulation.scores(self, reruns: Noise) -> Scores {
-  // Calendars are scored by ten years of net income.
-  claim result.nets.size == @outcomes.size
-  claim every at, outcome in @outcomes { result.nets[at].units == net_cents(outcome.months) }
-
-  // Whether a lead is close is judged by the supporters and the reruns together.
-  claim result == Scores.new(result.nets, @survey.noise.plus(reruns))
-
-  Scores.new(@outcomes.map(outcome => outcome.net()), @survey.noise.plus(reruns))
 }
 
 // Supporters are numbered from 0, one group after another.

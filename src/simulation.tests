@@ -1,8 +1,9 @@
 import ./books { Books }
 import ./plan as plans { Amount, Calendar, Group }
 import ./random_plans { any_mix, any_plan }
-import ./reruns { rerun_noise }
 import ./samples { appeals, every_month, quiet_group, quiet_plan, sending }
+import ./scores { Scores }
+import ./study { scores_under }
 
 const example: [u8] = embed "../examples/river-trust.json"
 
@@ -12,7 +13,7 @@ fn small_example() -> Plan {
   plan
 }
 
-fn assumed_scores(plan: Plan) -> Scores { simulate_plan(plan, 100).scores(rerun_noise(plan, 100)) }
+fn assumed_scores(plan: Plan) -> Scores { scores_under(plan, 100, whole_plan) }
 
 test "groups add up, each by its own rates" {
   var plan = quiet_plan(Group { ..quiet_group(), supporters: 70, starts_as: :monthly })

@@ -1,9 +1,8 @@
 // Varies the fatigue assumption, to see whether the winner depends on it.
+import ./comparison { compare_calendars }
 import ./plan { Percent, Plan, as_assumed }
-import ./reruns { rerun_noise }
 import ./scope { Scope, whole_plan }
 import ./scores { Scores, beats_all }
-import ./simulation { simulate_plan }
 
 pub data Trial { percent: Percent, scores: Scores }
 
@@ -122,11 +121,13 @@ pub fn study_plan(plan: Plan, scope: Scope = whole_plan) -> Study {
   Study.new(plan.fatigue_tests, has_fatigue, percent => scores_under(plan, percent, scope))
 }
 
-fn scores_under(plan: Plan, percent: Percent, scope: Scope) -> Scores {
+pub fn scores_under(plan: Plan, percent: Percent, scope: Scope) -> Scores {
   // The claims above call this too, so they wouldn't notice a slip in it.
-  claim result == simulate_plan(plan, percent, scope).scores(rerun_noise(plan, percent, scope))
+  spec compared = compare_calendars(plan, percent, scope)
+  claim result == Scores.new(compared.nets, compared.noise)
 
-  simulate_plan(plan, percent, scope).scores(rerun_noise(plan, percent, scope))
+  comparison = compare_calendars(plan, percent, scope)
+  Scores.new(comparison.nets, comparison.noise)
 }
 
 // Tries the assumed fatigue and each of `percents`. `run` scores the calendars under one of them.

@@ -1,9 +1,9 @@
 // What the plan's own supporters show about luck. People are compared only with their own group.
-import ./noise { Noise }
+import ./noise { MissedGifts }
 import ./plan { Group, Money }
-import ./reruns { group_size }
 import ./sample { Sample }
 import ./supporter { Appeals }
+import ./variance { Variances, sampling_for }
 
 // Those of one group who have been seen so far. `at` is the group's place in the plan.
 data Seen { at: Int, group: Group, sample: Sample, appeals: List<Appeals> }
@@ -15,18 +15,20 @@ fn Seen.add_appeals(edit self, appeals: [Appeals]) {
   }
 }
 
-// If a rival asks the group more often and nobody gives, though they could have, it may only have
-// missed a gift that's too rare to turn up even in the reruns.
-fn Seen.missed_gift(self, leader: Int, rival: Int) -> Money {
-  could_give = @group.response > 0.0 or @group.lapsed_response > 0.0
-  asked_in_vain = @appeals[rival].sent > @appeals[leader].sent and @appeals[rival].answered == 0
-  if could_give and asked_in_vain { @group.gift } else { 0 }
+// Supporters come in order, and a group is counted once all of its own have come.
+pub type Survey {
+  pub readonly variances: Variances,
+  pub readonly missed_gifts: MissedGifts,
+
+  // The supporters are surveyed in parts, and a part can begin in the middle of one group and end
+  // in the middle of another. So it can leave two unfinished, until `add` joins it to its
+  // neighbors.
+  unfinished: List<Seen> = [],
 }
 
-// Supporters come in order, and a group counts toward `noise` once all of them have.
-pub type Survey { pub readonly noise: Noise, unfinished: List<Seen> = [] }
-
-pub fn Survey.new(calendar_count: Size) -> Survey { Survey { noise: Noise.new(calendar_count) } }
+pub fn Survey.new(calendar_count: Size) -> Survey {
+  Survey { variances: Variances.new(calendar_count), missed_gifts: MissedGifts.new(calendar_count) }
+}
 
 // `nets` and `appeals` are the next supporter's, under each calendar.
 pub fn Survey.record(edit self, at: Int, group: Group, nets: [Money], appeals: [Appeals]) {
@@ -38,7 +40,8 @@ pub fn Survey.record(edit self, at: Int, group: Group, nets: [Money], appeals: [
 
 // `later` covers the supporters who come next.
 pub fn Survey.add(edit self, later: Survey) {
-  @noise.add(later.noise)
+  @variances.add(later.variances)
+  @missed_gifts.add(later.missed_gifts)
   for more in later.unfinished {
     edit seen = @open(more.at, more.group, more.appeals.size)
     seen.sample.add(more.sample)
@@ -58,16 +61,13 @@ fn Survey.open(edit self, at: Int, group: Group, calendar_count: Size) -> edit S
 }
 
 fn Survey.close_if_whole(edit self) {
-  seen = @unfinished[@unfinished.size - 1]
-  Seen { group, sample, .. } = seen
+  Seen { group, sample, appeals, .. } = @unfinished[@unfinished.size - 1]
   if sample.people < group.supporters { return }
 
-  match group_size(group.supporters) {
-    :handful => {}  // So few are left to their reruns.
-    :small(_) => @noise.record(:own, (a, b) => F64(group.supporters) * sample.variance(a, b))
-    :large => @noise.record(:only, (a, b) => F64(group.supporters) * sample.variance(a, b))
+  if sampling_for(group.supporters).own is some(estimate) {
+    @variances.record(estimate, (a, b) => F64(group.supporters) * sample.variance(a, b))
   }
 
-  @noise.raise_stakes((leader, rival) => seen.missed_gift(leader, rival))
+  @missed_gifts.record(group, appeals)
   _ = @unfinished.pop()
 }
