@@ -1,9 +1,8 @@
 // Whole outputs from the real main, with the options that look at each group.
-import json
-import server/scenarios { CommandResult, run_command, write_file }
-import ./main
-import ./plan { Calendar, Costs, Group, Mailing, MonthOfYear, Percent, Plan }
-import ./samples { appeals, every_month, sending }
+import server/scenarios { CommandResult }
+import ./command { expect_output, run }
+import ./plan { Calendar, Group, Mailing, MonthOfYear, Plan }
+import ./samples { appeals, every_month, plan_of, sending }
 
 const two_groups_csv: [u8] = embed "../test/two-groups-mix.csv"
 
@@ -59,32 +58,15 @@ fn year_end() -> Calendar {
   Calendar { name: "Year end only", mailings: [sending(:appeal, [12]), thanks([1])] }
 }
 
-fn plan_of(seed: Int, fatigue_tests: [Percent], groups: [Group], calendars: [Calendar]) -> Plan {
-  costs = Costs { appeal: 0.85, monthly_ask: 1.40, thank_you: 0.60, payment_reminder: 1 }
-  Plan { seed, yearly_cap: 12, costs, fatigue_tests, groups, calendars }
-}
-
 fn three_groups() -> Plan {
   groups = [new_donors(60), loyal_donors(40), old_prospects(50)]
-  plan_of(5, [50, 200, 400], groups, [quarterly(), monthly(), year_end()])
+  calendars = [quarterly(), monthly(), year_end()]
+  plan_of(groups, calendars, seed: 5, yearly_cap: 12, fatigue_tests: [50, 200, 400])
 }
 
 fn two_groups() -> Plan {
-  plan_of(1, [200], [loyal_donors(20), old_prospects(15)], [quarterly(), year_end()])
-}
-
-fn run(options: Str, plan: Plan) -> CommandResult {
-  var outcome = CommandResult {}
-  scenarios.run(main.main, autostart: false, () => {
-    write_file("plan.json", json.encode(plan))
-    outcome = run_command("{options} plan.json")
-  })
-
-  outcome
-}
-
-fn expect_output(options: Str, plan: Plan, output: Str) {
-  expect run(options, plan) == CommandResult { stdout: "{output}\n" }
+  groups = [loyal_donors(20), old_prospects(15)]
+  plan_of(groups, [quarterly(), year_end()], yearly_cap: 12, fatigue_tests: [200])
 }
 
 test "--group reports on that group alone, in the plan's spelling" with scenarios {
@@ -130,7 +112,8 @@ test "nothing is dependable for a group whose own fatigue is 0" with scenarios {
     fatigue: 0.0,
   }
 
-  plan = plan_of(1, [50, 200, 400], [new_donors(60), board], [monthly(), quarterly()])
+  groups = [new_donors(60), board]
+  plan = plan_of(groups, [monthly(), quarterly()], yearly_cap: 12, fatigue_tests: [50, 200, 400])
   expect_output("--group Board", plan, """
     Ten years of 3 invented supporters in "Board" (seed 1)
 
@@ -223,7 +206,7 @@ test "a tie goes to the first calendar, and the mix's verdict names an untested 
     with scenarios {
   groups = [old_prospects(30), Group { ..loyal_donors(30), fatigue: 0.0 }]
   calendars = [year_end(), appeals("Twelve appeals", every_month), monthly()]
-  expect_output("--mix", plan_of(2, [50, 200], groups, calendars), """
+  expect_output("--mix", plan_of(groups, calendars, seed: 2, yearly_cap: 12), """
     NET INCOME BY GROUP  Year end only  Twelve appeals  Every month            Send
     Old prospects              -237.68       -1,979.72    -1,979.72   Year end only
     Loyal donors              1,655.28       34,734.70    34,734.70  Twelve appeals
@@ -262,7 +245,7 @@ test "a tie goes to the first calendar, and the mix's verdict names an untested 
 }
 
 fn like_minded_groups() -> Plan {
-  plan_of(1, [50, 200], [new_donors(20), loyal_donors(20)], [year_end(), quarterly()])
+  plan_of([new_donors(20), loyal_donors(20)], [year_end(), quarterly()], yearly_cap: 12)
 }
 
 test "there's no mix if no group switches" with scenarios {

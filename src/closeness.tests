@@ -1,19 +1,14 @@
 // Holds the mark "close" up against what other seeds really do. Nothing here knows how luck is
 // estimated.
 import random
-import ./appeal_cases { givers, plan_of }
 import ./mix { choose_mix }
 import ./plan { Assumptions, Group, Money, Plan, Rate, as_assumed }
 import ./random_plans { any_mix, any_plan }
-import ./samples { appeals, quiet_group, quiet_plan, sending }
+import ./samples { appeals, givers, plan_of, quiet_group, quiet_plan, sending }
 import ./scope { Scope, whole_plan }
 import ./scores { Scores }
 import ./simulation { simulate_plan }
 import ./study { scores_under }
-
-fn scores_of(plan: Plan, scope: Scope = whole_plan) -> Scores {
-  scores_under(plan, as_assumed, scope)
-}
 
 fn sure(rate: Rate) -> Rate {
   if rate > 0.1 { 1.0 } else { 0.0 }
@@ -46,9 +41,11 @@ fn sure_plan(seed: Int) -> Plan {
 
 test "a lead that owes nothing to chance is never close" (seed: Int) {
   plan = sure_plan(seed)
-  expect not scores_of(plan).is_close
-  expect not scores_of(plan, Scope { mix: any_mix(plan) }).is_close
-  for group in 0..plan.groups.size { expect not scores_of(plan, Scope { group }).is_close }
+  expect not scores_under(plan, as_assumed).is_close
+  expect not scores_under(plan, as_assumed, Scope { mix: any_mix(plan) }).is_close
+  for group in 0..plan.groups.size {
+    expect not scores_under(plan, as_assumed, Scope { group }).is_close
+  }
 }
 
 // Ordinary donors, and major ones whose gifts may dwarf theirs.
@@ -77,7 +74,7 @@ test "a lead is close if it's within about two standard deviations over other se
     })
 
     for seed in 1..=5 {
-      scores = scores_of(Plan { ..plan, seed }, scope)
+      scores = scores_under(Plan { ..plan, seed }, as_assumed, scope)
       deviations = narrowest_lead(scores, others) else continue
       if deviations < 1.25 {
         expect scores.is_close
@@ -125,7 +122,7 @@ test "another seed seldom overturns a clear lead that hangs on one gift, however
   sizes = each<List<Int>>([1], [3], [1, 1, 1], [5], [30])
   var plan = plan_with_prospects(sizes, each(0.05, 0.2, 0.4, 0.6, 0.75, 0.95))
   plan.assumptions.spread = each(0.0, 0.5)
-  runs = List.filled_by(60, seed => scores_of(Plan { ..plan, seed }))
+  runs = List.filled_by(60, seed => scores_under(Plan { ..plan, seed }, as_assumed))
   overturned = runs
     .filter(run => not run.is_close)
     .sum(clear => runs.count(other => other.leader() != clear.leader()))
@@ -143,32 +140,32 @@ test "not asking is close if one gift would pay for the asking, however rare it 
   is_worth_it = each(true, false)
   var plan =
     long_shots(supporters, Money.units(1000 * supporters - if is_worth_it { 0 } else { 1 }))
-  expect scores_of(plan).is_close == is_worth_it
+  expect scores_under(plan, as_assumed).is_close == is_worth_it
 
   // Donors who always give make asking the mix's start, and their gift is no prospect's.
   plan.groups.insert(0, givers("Donors", 3, gift: 1_000_000, rates: (1.0, 1.0), fatigue: 0.0))
-  expect scores_of(plan, Scope { group: 1 }).is_close == is_worth_it
+  expect scores_under(plan, as_assumed, Scope { group: 1 }).is_close == is_worth_it
   expect choose_mix(plan).chosen == [1, if is_worth_it { 1 } else { 0 }]
 }
 
 test "but not if they couldn't have given, or their cap let no more appeals through" {
   var plan = long_shots(5, 1000)
   plan.groups[0].lapsed_response = 0.0
-  expect not scores_of(plan).is_close
+  expect not scores_under(plan, as_assumed).is_close
 
   // Both send one appeal a year, and the rival loses by paying for its thank-yous.
   plan = long_shots(5, 1000)
   plan.yearly_cap = 2
   plan.calendars = [appeals("Once", [2]), appeals("Twice", [2, 3])]
   plan.calendars[1].mailings.push(sending(:thank_you, [1]))
-  scores = scores_of(plan)
+  scores = scores_under(plan, as_assumed)
   expect scores.nets == [-50, -75] and not scores.is_close
 }
 
 test "a monthly payment isn't a gift from an appeal, and two groups' gifts don't add up" {
   var plan = long_shots(5, 50)
   plan.groups[0] = Group { ..plan.groups[0], starts_as: :monthly, response: 1e-12 }
-  expect scores_of(plan).is_close
+  expect scores_under(plan, as_assumed).is_close
   plan.groups.push(copy plan.groups[0])
-  expect not scores_of(plan).is_close
+  expect not scores_under(plan, as_assumed).is_close
 }

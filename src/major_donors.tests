@@ -1,8 +1,8 @@
 // Whole reports from the real main, for plans in which a few people's gifts are large.
 import server/scenarios
-import ./appeal_cases { expect_output, givers, plan_of }
+import ./command { expect_output }
 import ./plan { Amount, Calendar, Group, Plan }
-import ./samples { appeals, every_month }
+import ./samples { appeals, every_month, givers, plan_of }
 
 fn quarterly() -> Calendar { appeals("Quarterly", [3, 6, 9, 12]) }
 
@@ -124,7 +124,7 @@ test "a lead is close if one patron's luck often undoes it" with scenarios {
     opt_out: 1.0,
   }
 
-  var plan = Plan { ..plan_of([patron], [december(), appeals("Never", [])]), seed: 7 }
+  var plan = plan_of([patron], [december(), appeals("Never", [])], seed: 7)
   plan.assumptions.spread = 0.0
   expect_output("", plan, """
     Ten years of 1 invented supporters (seed 7)
@@ -161,7 +161,7 @@ fn prospects(gift: Amount) -> Group {
 
 // With this seed, no prospect gives.
 fn december_or_never(groups: [Group]) -> Plan {
-  Plan { ..plan_of(groups, [december(), appeals("Never", [])]), seed: 4 }
+  plan_of(groups, [december(), appeals("Never", [])], seed: 4)
 }
 
 test "never asking isn't dependable just because no prospect gave" with scenarios {

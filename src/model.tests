@@ -1,12 +1,11 @@
 // A slow, plain version of the rules in README.md, compared with the simulation on generated plans.
 // It shares only the plan's types and the dice with the real code.
-import ./appeal_cases { givers, plan_of }
 import ./comparison { Comparison, compare_calendars }
 import ./luck { Luck }
 import ./noise { Noise }
 import ./plan { Calendar, GivingState, Group, Money, Percent, Plan }
 import ./random_plans { any_mix, any_plan }
-import ./samples { appeals }
+import ./samples { appeals, givers, plan_of }
 import ./scope { Scope }
 import ./scores { Scores }
 import ./simulation { simulate_plan }

@@ -1,19 +1,11 @@
 // Reads back what the command prints for generated plans, and checks it against the plain model.
 // Nothing here comes from the report's own code, or from the search for a tipping point.
-import json
-import server/scenarios { run_command, write_file }
-import ./main
+import server/scenarios
+import ./command { printed }
 import ./model { PlainMonth, PlainTrial, plain_mix, plain_trial }
 import ./plan { Group, Plan }
 import ./random_plans { any_divided_plan, any_plan }
 import ./samples { appeals, quiet_group, quiet_plan }
-
-fn printed(plan: Plan, arguments: Str) -> Text {
-  write_file("plan.json", json.encode(plan))
-  run = run_command(arguments)
-  expect run.exit_code == 0 and run.stderr == ""
-  run.stdout
-}
 
 fn money(cents: Int) -> Text {
   whole = (cents.abs() / 100).with_commas()
@@ -187,7 +179,7 @@ fn expect_verdict(lines: [Text], plan: Plan, assumed: PlainTrial, trials: [Plain
   expect_findings(lines[2..end], trials)
 }
 
-fn expect_report(report: Str, plan: Plan, only: Int? = none, mix: List<Int>? = none) {
+fn expect_plain_report(report: Str, plan: Plan, only: Int? = none, mix: List<Int>? = none) {
   sections = report.split_text("\n\n").map(section => rows_of(section))
   expect sections.size == 5
 
@@ -235,24 +227,20 @@ fn unquoted_lines(csv: Str) -> List<Text> { csv.lines().map(line => line.replace
 
 test "every figure and verdict in the report is the plain model's" (seed: Int) with scenarios {
   plan = any_plan(seed)
-  scenarios.run(main.main, autostart: false, () => expect_report(printed(plan, "plan.json"), plan))
+  expect_plain_report(printed("", plan), plan)
 }
 
 test "every cell of the CSV is the plain model's" (seed: Int) with scenarios {
   plan = any_plan(seed)
-  scenarios.run(main.main, autostart: false, () => {
-    expect unquoted_lines(printed(plan, "--csv plan.json")) == csv_lines(plan)
-  })
+  expect unquoted_lines(printed("--csv", plan)) == csv_lines(plan)
 }
 
 test "one group's report and CSV are the plain model's" (seed: Int, pick: u8) with scenarios {
   plan = any_plan(seed)
   group = Int(pick) % plan.groups.size
-  arguments = "--group 'GROUP {group}' plan.json"
-  scenarios.run(main.main, autostart: false, () => {
-    expect_report(printed(plan, arguments), plan, group)
-    expect unquoted_lines(printed(plan, "--csv {arguments}")) == csv_lines(plan, group)
-  })
+  option = "--group 'GROUP {group}'"
+  expect_plain_report(printed(option, plan), plan, group)
+  expect unquoted_lines(printed("--csv {option}", plan)) == csv_lines(plan, group)
 }
 
 fn group_rows(plan: Plan, start: Int, chosen: [Int]) -> List<Text> {
@@ -278,20 +266,18 @@ fn expect_mix(plan: Plan) -> Text {
     mix = none
   }
 
-  output = printed(plan, "--mix plan.json")
+  output = printed("--mix", plan)
   (heading, some(report)) = output.cut_text("\n\n") else panic("a report follows")
   expect rows_of(heading) == rows
-  expect_report(report, plan, mix: mix)
-  expect unquoted_lines(printed(plan, "--mix --csv plan.json")) == csv_lines(plan, mix: mix)
+  expect_plain_report(report, plan, mix: mix)
+  expect unquoted_lines(printed("--mix --csv", plan)) == csv_lines(plan, mix: mix)
   output
 }
 
 test "the mix's table, report and CSV are the plain model's" with scenarios {
   set_time_limit(480s)
   var outputs = ""
-  scenarios.run(main.main, autostart: false, () => {
-    for seed in 0..40 { outputs.add(expect_mix(any_divided_plan(seed))) }
-  })
+  for seed in 0..40 { outputs.add(expect_mix(any_divided_plan(seed))) }
 
   phrases: List<Text> = [
     "No group switches",
@@ -316,13 +302,11 @@ fn tied_when_tired() -> Plan {
 test "each kind of verdict is checked against the plain model" with scenarios {
   set_time_limit(480s)
   var reports = ""
-  scenarios.run(main.main, autostart: false, () => {
-    for plan in List.filled_by(100, seed => any_plan(seed)) + [tied_when_tired()] {
-      report = printed(plan, "plan.json")
-      expect_report(report, plan)
-      reports.add(report)
-    }
-  })
+  for plan in List.filled_by(100, seed => any_plan(seed)) + [tied_when_tired()] {
+    report = printed("", plan)
+    expect_plain_report(report, plan)
+    reports.add(report)
+  }
 
   phrases: List<Text> = [
     "% lower (",

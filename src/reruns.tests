@@ -1,9 +1,9 @@
 import server/scenarios
-import ./appeal_cases { expect_output, givers, plan_of }
+import ./command { expect_output }
 import ./comparison { compare_calendars }
 import ./luck { Luck }
 import ./plan { Group, as_assumed }
-import ./samples { appeals, every_month, quiet_group, quiet_plan }
+import ./samples { appeals, every_month, givers, plan_of, quiet_group, quiet_plan }
 import ./simulation { simulate_plan }
 
 // Each person has an even chance of giving 50 to each of ten appeals.

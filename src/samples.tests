@@ -1,8 +1,13 @@
-// Plans for tests, in which nothing happens unless the test asks for it.
-import ./plan { Assumptions, Calendar, Costs, Group, Mailing, MailingKind, MonthOfYear, Plan }
+// Groups, calendars and plans for tests. Every helper that builds one by hand for several files is
+// here. random_plans.tests generates them, and command.tests runs main on them.
+import ./plan {
+  Amount, Assumptions, Calendar, Costs, Group, Mailing, MailingKind, MonthOfYear, Percent, Plan,
+  Rate,
+}
 
 pub const every_month: List<MonthOfYear> = [1, 2, 3, 4, 5, 6, 7, 8, 9, 10, 11, 12]
 
+// In a quiet group or plan, nothing happens unless the test asks for it.
 pub fn quiet_group() -> Group {
   Group {
     name: "Donors",
@@ -33,6 +38,46 @@ pub fn quiet_plan(group: Group) -> Plan {
     groups: [group],
     calendars: [],
   }
+}
+
+// People who only ever answer appeals. `rates` are the response, and the lapsed response.
+pub fn givers(
+  name: Str,
+  supporters: Int,
+  gift: Amount,
+  rates: (Rate, Rate),
+  fatigue: Rate,
+) -> Group {
+  (response, lapsed_response) = rates
+  Group {
+    ..quiet_group(),
+    name,
+    supporters,
+    gift,
+    monthly_gift: 0,
+    response,
+    lapsed_response,
+    fatigue,
+  }
+}
+
+const example_costs = Costs {
+  appeal: 0.85,
+  monthly_ask: 1.40,
+  thank_you: 0.60,
+  payment_reminder: 1,
+}
+
+// A plan such as a user would write, with the example's prices and cap.
+pub fn plan_of(
+  groups: [Group],
+  calendars: [Calendar],
+  seed: Int = 1,
+  yearly_cap: Int = 14,
+  fatigue_tests: [Percent] = [50, 200],
+  assumptions: Assumptions = Assumptions {},
+) -> Plan {
+  Plan { seed, yearly_cap, costs: example_costs, assumptions, fatigue_tests, groups, calendars }
 }
 
 pub fn sending(send: MailingKind, months: [MonthOfYear]) -> Mailing { Mailing { send, months } }

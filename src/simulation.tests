@@ -2,7 +2,6 @@ import ./books { Books }
 import ./plan as plans { Amount, Calendar, Group }
 import ./random_plans { any_mix, any_plan }
 import ./samples { appeals, every_month, quiet_group, quiet_plan, sending }
-import ./scores { Scores }
 import ./study { scores_under }
 
 const example: [u8] = embed "../examples/river-trust.json"
@@ -12,8 +11,6 @@ fn small_example() -> Plan {
   for edit group in plan.groups { group.supporters = 40 }
   plan
 }
-
-fn assumed_scores(plan: Plan) -> Scores { scores_under(plan, 100, whole_plan) }
 
 test "groups add up, each by its own rates" {
   var plan = quiet_plan(Group { ..quiet_group(), supporters: 70, starts_as: :monthly })
@@ -92,7 +89,7 @@ test "two equally good calendars are seldom told apart" {
   group = Group { ..quiet_group(), supporters: 50, response: 0.2, lapsed_response: 0.2 }
   plan = Plan { ..quiet_plan(group), calendars: [appeals("May", [5]), appeals("June", [6])] }
   clear_leads = List
-    .filled_by(100, seed => assumed_scores(Plan { ..plan, seed }))
+    .filled_by(100, seed => scores_under(Plan { ..plan, seed }, 100))
     .count(scores => scores.leader() is not none and not scores.is_close)
   expect clear_leads <= 10  // About 5 are expected.
 }
@@ -162,7 +159,7 @@ test "supporters who all agree give a clear lead, however few they are" (gift: A
   supporters = each(1, 4, 5)
   group = Group { ..quiet_group(), supporters, gift, response: 1.0, lapsed_response: 1.0 }
   calendars = [appeals("None", []), appeals("Monthly", every_month)]
-  expect not assumed_scores(Plan { ..quiet_plan(group), calendars }).is_close
+  expect not scores_under(Plan { ..quiet_plan(group), calendars }, 100).is_close
 }
 
 test "settings that have no upper limit work at their extremes" {

@@ -121,7 +121,7 @@ pub fn study_plan(plan: Plan, scope: Scope = whole_plan) -> Study {
   Study.new(plan.fatigue_tests, has_fatigue, percent => scores_under(plan, percent, scope))
 }
 
-pub fn scores_under(plan: Plan, percent: Percent, scope: Scope) -> Scores {
+pub fn scores_under(plan: Plan, percent: Percent, scope: Scope = whole_plan) -> Scores {
   // The claims above call this too, so they wouldn't notice a slip in it.
   spec compared = compare_calendars(plan, percent, scope)
   claim result == Scores.new(compared.nets, compared.noise)

@@ -143,7 +143,7 @@ test "another seed seldom overturns a lead that isn't marked close" {
   (fewest, most) = each((1, 4), (5, 60), (61, 1000), (1001, 1500))
   var rng = random.new(Int(rarity) + fewest)
   plan = plan_with(rarity, rng.between(fewest, most), edit rng)
-  runs = List.filled_by(40, seed => scores_under(Plan { ..plan, seed }, as_assumed, whole_plan))
+  runs = List.filled_by(40, seed => scores_under(Plan { ..plan, seed }, as_assumed))
   overturned = runs
     .filter(run => run.leader() is not none and not run.is_close)
     .sum(clear => runs.count(other => other.leader() != clear.leader()))

@@ -1,9 +1,9 @@
 // Whole outputs from the real main, for calendars that thank each yes.
 import json
-import server/scenarios { CommandResult, run_command, write_file }
-import ./main
-import ./plan { Assumptions, Calendar, Costs, Group, Mailing, Plan }
-import ./samples { sending }
+import server/scenarios { CommandResult }
+import ./command { expect_output, printed, run, run_on_source }
+import ./plan { Assumptions, Calendar, Group, Mailing, Plan }
+import ./samples { plan_of, sending }
 
 const busy_december_csv: [u8] = embed "../test/busy-december.csv"
 const card_failed_csv: [u8] = embed "../test/card-failed.csv"
@@ -35,25 +35,6 @@ fn year_end() -> List<Calendar> {
   without_and_with_thanks("Year end", [sending(:appeal, [12])])
 }
 
-fn plan_of(seed: Int, assumptions: Assumptions, groups: [Group], calendars: [Calendar]) -> Plan {
-  costs = Costs { appeal: 0.85, monthly_ask: 1.40, thank_you: 0.60, payment_reminder: 1 }
-  Plan { seed, yearly_cap: 60, costs, assumptions, fatigue_tests: [50, 200], groups, calendars }
-}
-
-fn run(options: Str, source: Str) -> CommandResult {
-  var outcome = CommandResult {}
-  scenarios.run(main.main, autostart: false, () => {
-    write_file("plan.json", source)
-    outcome = run_command("{options} plan.json")
-  })
-
-  outcome
-}
-
-fn expect_output(options: Str, plan: Plan, output: Str) {
-  expect run(options, json.encode(plan)) == CommandResult { stdout: "{output}\n" }
-}
-
 fn sure_givers() -> Plan {
   group = Group {
     ..donors("Sure givers", 10),
@@ -63,7 +44,7 @@ fn sure_givers() -> Plan {
     fatigue: 0.0,
   }
 
-  plan_of(1, no_surprises, [group], year_end())
+  plan_of([group], year_end(), assumptions: no_surprises)
 }
 
 test "each gift adds a contact and its cost" with scenarios {
@@ -95,7 +76,8 @@ test "each gift adds a contact and its cost" with scenarios {
 test "a sign-up is thanked, and its payments aren't" with scenarios {
   group = Group { ..donors("Ready to sign", 10), monthly_response: 1.0, fatigue: 0.0 }
   calendars = without_and_with_thanks("Spring ask", [sending(:monthly_ask, [5])])
-  expect_output("", plan_of(1, no_surprises, [group], calendars), """
+  plan = plan_of([group], calendars, assumptions: no_surprises)
+  expect_output("", plan, """
     Ten years of 10 invented supporters (seed 1)
 
     INCOME                     Raised  Mailing cost  Net income  Net in year 1  Net in year 10
@@ -128,7 +110,8 @@ test "fixing a failed payment isn't thanked" with scenarios {
     lapsed_response: 0.0,
   }
 
-  expect_output("", plan_of(4, Assumptions { payment_failure: 0.2 }, [group], year_end()), """
+  plan = plan_of([group], year_end(), seed: 4, assumptions: Assumptions { payment_failure: 0.2 })
+  expect_output("", plan, """
     Ten years of 30 invented supporters (seed 4)
 
     INCOME                  Raised  Mailing cost  Net income  Net in year 1  Net in year 10
@@ -166,7 +149,8 @@ test "thanks at once are compared with none, and with thanks in a fixed month" w
     Calendar { name: "Thanks in January", mailings: asks + [january] },
     Calendar { name: "Thanks at once", mailings: asks, thank_gifts: true },
   ]
-  expect_output("", plan_of(7, Assumptions {}, groups, calendars), """
+  plan = plan_of(groups, calendars, seed: 7)
+  expect_output("", plan, """
     Ten years of 120 invented supporters (seed 7)
 
     INCOME                Raised  Mailing cost  Net income  Net in year 1  Net in year 10
@@ -212,14 +196,15 @@ test "the CSV counts thanks in their month, even several for one person" with sc
     sending(:thank_you, [12]),
     sending(:appeal, [6]),
   ])
-  plan = plan_of(3, Assumptions { warmth: 0.25 }, [group], calendars)
-  expect run("--csv", json.encode(plan)) == CommandResult { stdout: busy_december_csv.utf8_lossy() }
+  plan = plan_of([group], calendars, seed: 3, assumptions: Assumptions { warmth: 0.25 })
+  expect printed("--csv", plan) == busy_december_csv.utf8_lossy()
 }
 
 test "a lapsed supporter's gift is thanked" with scenarios {
   lapsed = Group { ..donors("Lapsed", 40), starts_as: :lapsed, lapsed_response: 0.15 }
   calendars = without_and_with_thanks("Twice a year", [sending(:appeal, [4, 11])])
-  plan = plan_of(2, Assumptions { warmth: 0.15 }, [donors("Loyal donors", 15), lapsed], calendars)
+  groups = [donors("Loyal donors", 15), lapsed]
+  plan = plan_of(groups, calendars, seed: 2, assumptions: Assumptions { warmth: 0.15 })
   expect_output("--group Lapsed", plan, """
     Ten years of 40 invented supporters in "Lapsed" (seed 2)
 
@@ -270,7 +255,7 @@ fn tight_caps() -> Plan {
     Calendar { name: "Quarterly", mailings },
     Calendar { name: "With thanks", mailings, thank_gifts: true },
   ]
-  Plan { ..plan_of(3, Assumptions {}, groups, calendars), yearly_cap: 6, fatigue_tests: [25, 50] }
+  plan_of(groups, calendars, seed: 3, yearly_cap: 6, fatigue_tests: [25, 50])
 }
 
 test "under a tight cap, thanks hold more contacts back" with scenarios {
@@ -304,20 +289,19 @@ test "under a tight cap, thanks hold more contacts back" with scenarios {
 }
 
 test "a group whose payments have failed gets its reminders under that cap too" with scenarios {
-  expect run("--group 'card failed' --csv", json.encode(tight_caps()))
-    == CommandResult { stdout: card_failed_csv.utf8_lossy() }
+  expect printed("--group 'card failed' --csv", tight_caps()) == card_failed_csv.utf8_lossy()
 }
 
 test "a calendar that thanks gifts still needs a name of its own" with scenarios {
   var plan = tight_caps()
   plan.calendars[1].name = "QUARTERLY "
-  expect run("", json.encode(plan)) == CommandResult {
+  expect run("", plan) == CommandResult {
     exit_code: 1,
     stderr: "goodwill: plan.json: two calendars are named \"QUARTERLY\"\n",
   }
 }
 
 test "a thank_gifts that isn't true or false exits with 1" with scenarios {
-  refusal = run("", json.encode(sure_givers()).replace("true", `"yes"`))
+  refusal = run_on_source("", json.encode(sure_givers()).replace("true", `"yes"`))
   expect refusal.exit_code == 1 and refusal.stdout == "" and refusal.stderr.contains("thank_gifts")
 }

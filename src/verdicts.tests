@@ -1,9 +1,8 @@
 // Whole reports from the real main, for the things that a verdict has to own up to.
-import json
-import server/scenarios { CommandResult, run_command, write_file }
-import ./main
+import server/scenarios
+import ./command { expect_output }
 import ./plan { Calendar, Costs, Group, Percent, Plan, Rate }
-import ./samples { appeals }
+import ./samples { appeals, plan_of }
 
 fn donors(name: Str, supporters: Int, fatigue: Rate) -> Group {
   Group {
@@ -23,26 +22,14 @@ fn often(name: Str) -> Calendar { appeals(name, [2, 4, 6, 8, 10, 12]) }
 
 fn once() -> Calendar { appeals("Once", [12]) }
 
-fn plan_of(groups: [Group], fatigue_tests: [Percent], rival: Calendar) -> Plan {
-  Plan {
-    yearly_cap: 12,
-    costs: Costs { appeal: 1, monthly_ask: 1, thank_you: 0.50, payment_reminder: 1 },
-    fatigue_tests,
-    groups,
-    calendars: [often("Often"), rival],
-  }
-}
-
-fn expect_report(plan: Plan, report: Str) {
-  scenarios.run(main.main, autostart: false, () => {
-    write_file("plan.json", json.encode(plan))
-    expect run_command("plan.json") == CommandResult { stdout: "{report}\n" }
-  })
+fn often_against(rival: Calendar, groups: [Group], fatigue_tests: [Percent]) -> Plan {
+  plan = plan_of(groups, [often("Often"), rival], yearly_cap: 12, fatigue_tests: fatigue_tests)
+  Plan { ..plan, costs: Costs { appeal: 1, monthly_ask: 1, thank_you: 0.50, payment_reminder: 1 } }
 }
 
 test "a winner isn't dependable if every group's fatigue is 0" with scenarios {
   groups = [donors("New", 30, fatigue: 0.0), donors("Loyal", 20, fatigue: 0.0)]
-  expect_report(plan_of(groups, [50, 200], once()), """
+  expect_output("", often_against(once(), groups, [50, 200]), """
     Ten years of 50 invented supporters (seed 1)
 
     INCOME     Raised  Mailing cost  Net income  Net in year 1  Net in year 10
@@ -69,7 +56,7 @@ test "a winner isn't dependable if every group's fatigue is 0" with scenarios {
 
 test "a tie says so too if every group's fatigue is 0" with scenarios {
   groups = [donors("New", 10, fatigue: 0.0)]
-  expect_report(plan_of(groups, [200], often("Same")), """
+  expect_output("", often_against(often("Same"), groups, [200]), """
     Ten years of 10 invented supporters (seed 1)
 
     INCOME    Raised  Mailing cost  Net income  Net in year 1  Net in year 10
@@ -99,7 +86,7 @@ test "each group whose fatigue is exactly 0 is named, in the plan's order" with 
     donors("Loyal", 20, fatigue: 0.0001),
     donors("Board", 10, fatigue: 0.0),
   ]
-  expect_report(plan_of(groups, [50, 200], once()), """
+  expect_output("", often_against(once(), groups, [50, 200]), """
     Ten years of 60 invented supporters (seed 1)
 
     INCOME     Raised  Mailing cost  Net income  Net in year 1  Net in year 10
@@ -130,7 +117,7 @@ test "each group whose fatigue is exactly 0 is named, in the plan's order" with 
 
 test "such a group is named after a tie too" with scenarios {
   groups = [donors("New", 10, fatigue: 0.1), donors("Board", 2, fatigue: 0.0)]
-  expect_report(plan_of(groups, [200], often("Same")), """
+  expect_output("", often_against(often("Same"), groups, [200]), """
     Ten years of 12 invented supporters (seed 1)
 
     INCOME    Raised  Mailing cost  Net income  Net in year 1  Net in year 10
@@ -157,7 +144,7 @@ test "such a group is named after a tie too" with scenarios {
 
 test "a plan in which everyone tires gets no warning" with scenarios {
   groups = [donors("New", 50, fatigue: 0.01)]
-  expect_report(plan_of(groups, [50, 200], once()), """
+  expect_output("", often_against(once(), groups, [50, 200]), """
     Ten years of 50 invented supporters (seed 1)
 
     INCOME     Raised  Mailing cost  Net income  Net in year 1  Net in year 10
@@ -186,7 +173,7 @@ test "a plan in which everyone tires gets no warning" with scenarios {
 
 test "a tipping point is called rough" with scenarios {
   groups = [donors("New", 40, fatigue: 0.2)]
-  expect_report(plan_of(groups, [25, 400], once()), """
+  expect_output("", often_against(once(), groups, [25, 400]), """
     Ten years of 40 invented supporters (seed 1)
 
     INCOME    Raised  Mailing cost  Net income  Net in year 1  Net in year 10
@@ -217,7 +204,7 @@ test "a tipping point is called rough" with scenarios {
 
 test "that comes after both sides, and an untested group comes last" with scenarios {
   groups = [Group { ..donors("Board", 1, fatigue: 0.0), gift: 5 }, donors("New", 40, fatigue: 0.4)]
-  expect_report(plan_of(groups, [25, 400], once()), """
+  expect_output("", often_against(once(), groups, [25, 400]), """
     Ten years of 41 invented supporters (seed 1)
 
     INCOME    Raised  Mailing cost  Net income  Net in year 1  Net in year 10

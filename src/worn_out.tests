@@ -1,7 +1,7 @@
 // Who the report counts as worn out.
 import server/scenarios
-import ./appeal_cases { expect_output, givers, plan_of }
-import ./samples { appeals }
+import ./command { expect_output }
+import ./samples { appeals, givers, plan_of }
 
 test "an appeal in January wears out as many as one in December" with scenarios {
   groups = [givers("Donors", 500, gift: 35, rates: (0.07, 0.025), fatigue: 0.2)]
