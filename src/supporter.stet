@@ -6,6 +6,7 @@ import ./interest { Interest }
 import ./luck { Luck }
 import ./plan { Amount, Assumptions, GivingState, Group, MailingKind, Money, Percent, Plan }
 import ./schedule { Schedule }
+import ./turn { turn_of, turn_of_thanks }
 
 // A failed payment that isn't fixed within this many months ends the monthly gift.
 const months_to_fix = 3
@@ -202,10 +203,7 @@ pub inline fn Supporter.live(edit self, month: Month, schedule: Schedule) -> Boo
     }
 
     contact = contact_for(mailing)
-
-    // A month's second appeal has the same luck in every calendar, whatever else is sent.
-    repeats = mailings[..at].count(earlier => earlier == mailing)
-    turn = repeats * Contact.all.size + Int(contact)
+    turn = turn_of(contact, earlier: mailings[..at].count(earlier => earlier == mailing))
     if @contact(contact, month, turn, edit books) {
       said_yes = @answer(mailing, month, turn, edit books)
       spec gifts += if said_yes and mailing == :appeal { 1 } else { 0 }
@@ -238,8 +236,8 @@ fn Supporter.collect_payment(edit self, month: Month, edit books: Books) {
 // One reminder is sent, in the month after the failure. Missed payments aren't made up.
 fn Supporter.chase_payment(edit self, month: Month, edit books: Books) {
   reminder = Contact.payment_reminder
-  was_reminded =
-    month == @failure_month + 1 and @contact(reminder, month, Int(reminder), edit books)
+  was_reminded = month == @failure_month + 1
+    and @contact(reminder, month, turn_of(reminder, earlier: 0), edit books)
   rate = if was_reminded {
     @plan.assumptions.fix_with_reminder
   } else {
@@ -318,9 +316,7 @@ fn Supporter.answer(
 // Thanks them for a yes, unless they've opted out or reached their cap.
 fn Supporter.thank(edit self, month: Month, ask_turn: Int, edit books: Books) {
   thanks = Contact.thank_you
-
-  // No other contact has a negative turn, so this neither shares nor shifts another's luck.
-  if not @contact(thanks, month, -1 - ask_turn, edit books) { return }
+  if not @contact(thanks, month, turn_of_thanks(ask_turn), edit books) { return }
   @interest.grow(@plan.assumptions.warmth)
   @interest.fade(@fatigue * thanks.tiring)
 }
