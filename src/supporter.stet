@@ -88,6 +88,11 @@ spec fn Supporter.sent_since(self, earlier: Supporter, kind: Contact) -> Int {
   @log.kinds.count_of(kind) - earlier.log.kinds.count_of(kind)
 }
 
+// How many appeals they've answered with a gift since they were `earlier`.
+spec fn Supporter.gifts_since(self, earlier: Supporter) -> Int {
+  @appeals.answered - earlier.appeals.answered
+}
+
 spec fn has_monthly_gift(state: GivingState) -> Bool { state is :monthly | :payment_failed }
 
 // The cents that a monthly gift has brought since they were `earlier`, in the same month.
@@ -106,6 +111,18 @@ spec fn Supporter.listed_state(self, earlier: Supporter) -> GivingState {
   if has_monthly_gift(@state) { @state } else { :lapsed }
 }
 
+// How many thank-yous they're due since they were `earlier`: those among the month's `mailings`,
+// and with `thank_gifts`, one for each gift and one for a sign-up. A monthly payment brings none.
+spec fn Supporter.thanks_due(
+  self,
+  earlier: Supporter,
+  mailings: [MailingKind],
+  thank_gifts: Bool,
+) -> Int {
+  yeses = @gifts_since(earlier) + if @has_signed_up(earlier) { 1 } else { 0 }
+  mailings.count_of(:thank_you) + if thank_gifts { yeses } else { 0 }
+}
+
 // Whether they've had no more thank-yous since they were `earlier` than are `due`, and fewer only
 // because of an opt-out or their cap.
 spec fn Supporter.is_thanked(self, earlier: Supporter, due: Int, held_back: Int) -> Bool {
@@ -113,8 +130,8 @@ spec fn Supporter.is_thanked(self, earlier: Supporter, due: Int, held_back: Int)
   sent <= due and (@log.has_opted_out or due <= sent + held_back)
 }
 
-// Steps through one month, and returns what it brought in and cost. It's inline because nearly
-// all the time is spent here.
+// Steps through one month, and returns what it brought in and cost. It and its steps are inline
+// because nearly all the time is spent here.
 pub inline fn Supporter.live(edit self, month: Month, schedule: Schedule) -> Books {
   // After an opt-out, nothing is sent or paid for.
   claim if old @log.has_opted_out {
@@ -131,18 +148,13 @@ pub inline fn Supporter.live(edit self, month: Month, schedule: Schedule) -> Boo
   claim (old @log.kinds).is_prefix_of(@log.kinds)
 
   // All that's raised is the month's payment, and at most one gift for each appeal that was sent.
-  claim any gifts in 0..=@sent_since(old self, :appeal) {
-    result.raised.units == @payment_since(old self) + gifts * @gift.units
-  }
+  claim 0 <= @gifts_since(old self) <= @sent_since(old self, :appeal)
+  claim result.raised.units == @payment_since(old self) + @gifts_since(old self) * @gift.units
 
-  // They're due the calendar's own thank-yous, and if it thanks gifts, one for each of the month's
-  // gifts and one for a sign-up. A monthly payment brings none.
-  claim any gifts in 0..=@sent_since(old self, :appeal) {
-    own = schedule.mailings(month, @listed_state(old self)).count_of(:thank_you)
-    yeses = gifts + if @has_signed_up(old self) { 1 } else { 0 }
-    due = own + if schedule.thank_gifts { yeses } else { 0 }
-    result.raised.units == @payment_since(old self) + gifts * @gift.units
-      and @is_thanked(old self, due, result.held_back)
+  // They get the thank-yous that they're due, and no others.
+  claim {
+    mailings = schedule.mailings(month, @listed_state(old self))
+    @is_thanked(old self, @thanks_due(old self, mailings, schedule.thank_gifts), result.held_back)
   }
 
   // A gift that keeps them from lapsing is in the books.
@@ -163,63 +175,29 @@ pub inline fn Supporter.live(edit self, month: Month, schedule: Schedule) -> Boo
   claim if old @state == :lapsed and @state != :lapsed { @sent_since(old self, :appeal) > 0 }
 
   // They're thanked for a yes only straight after the ask that they said it to, and so just once.
-  claim before Supporter.thank(_, _, _, _) {
+  claim before Supporter.thank_for_yes(_, _, _, _) {
     last Supporter.answer returned true
       and last Supporter.contact(_, kind, _, _, _) returned true
       and kind is :appeal | :monthly_ask
   }
 
+  // These are the four steps of "The model" in README.md.
   var books = Books {}
   @interest.settle(@plan.assumptions.recovery)
+  @handle_payment(month, edit books)
+  @send_mailings(month, schedule, edit books)
+  @lapse_if_idle(month)
+
+  if month >= start_of_year_10 and @is_worn_out() { @was_worn_out_in_year_10 = true }
+  books
+}
+
+inline fn Supporter.handle_payment(edit self, month: Month, edit books: Books) {
   match @state {
     :monthly => @collect_payment(month, edit books)
     :payment_failed => @chase_payment(month, edit books)
     :one_time | :lapsed => {}
   }
-
-  // The month's lists are drawn up once, so answering one mailing doesn't bring on another.
-  mailings = schedule.mailings(month, @state)
-  spec listed_as = @state
-  spec var gifts = 0
-  for at, mailing in mailings {
-    invariant is_extended(old @log.months, @log.months, month, books.contacts)
-    invariant if @last_gift_month != old @last_gift_month { gifts > 0 }
-    invariant 0 <= gifts <= @sent_since(old self, :appeal)
-    invariant books.raised.units == @payment_since(old self) + gifts * @gift.units
-    invariant @gift == old @gift and @monthly_gift == old @monthly_gift
-    invariant @sent_since(old self, :monthly_ask) >= 0
-    invariant @state == listed_as
-      or (listed_as == :one_time and @state == :monthly and @sent_since(old self, :monthly_ask) > 0)
-      or (listed_as == :lapsed and @state == :one_time and @sent_since(old self, :appeal) > 0)
-    invariant if old @log.has_opted_out {
-      @log.has_opted_out and books.contacts == 0 and books.spent == 0
-    }
-
-    invariant books.spent.units == bill(@log.kinds, @plan.costs) - bill(old @log.kinds, @plan.costs)
-    invariant {
-      yeses = gifts + if @has_signed_up(old self) { 1 } else { 0 }
-      due = mailings[..at].count_of(:thank_you) + if schedule.thank_gifts { yeses } else { 0 }
-      @is_thanked(old self, due, books.held_back)
-    }
-
-    contact = contact_for(mailing)
-    turn = turn_of(contact, earlier: mailings[..at].count(earlier => earlier == mailing))
-    if @contact(contact, month, turn, edit books) {
-      said_yes = @answer(mailing, month, turn, edit books)
-      spec gifts += if said_yes and mailing == :appeal { 1 } else { 0 }
-      @interest.fade(@fatigue * contact.tiring)  // An ask costs later, and not in its own answer.
-      if said_yes and schedule.thank_gifts { @thank(month, turn, edit books) }
-    }
-  }
-
-  if @state == :one_time and month - @last_gift_month >= @plan.assumptions.lapse_after_months {
-    @state = :lapsed
-  }
-
-  if month >= start_of_year_10 and @is_worn_out() { @was_worn_out_in_year_10 = true }
-
-  prove books.raised.units == @payment_since(old self) + gifts * @gift.units
-  books
 }
 
 fn Supporter.collect_payment(edit self, month: Month, edit books: Books) {
@@ -251,7 +229,52 @@ fn Supporter.chase_payment(edit self, month: Month, edit books: Books) {
     @state = :lapsed
   }
 
-  if was_reminded { @interest.fade(@fatigue * reminder.tiring) }
+  if was_reminded { @tire(reminder) }
+}
+
+inline fn Supporter.send_mailings(edit self, month: Month, schedule: Schedule, edit books: Books) {
+  // The month's lists are drawn up once, so answering one mailing doesn't bring on another.
+  mailings = schedule.mailings(month, @state)
+  for at, mailing in mailings {
+    invariant is_extended(old @log.months, @log.months, month, books.contacts - old books.contacts)
+    invariant books.spent.units - bill(@log.kinds, @plan.costs)
+      == old books.spent.units - bill(old @log.kinds, @plan.costs)
+    invariant if books.contacts == old books.contacts { books.spent == old books.spent }
+    invariant if old @log.has_opted_out {
+      @log.has_opted_out and books.contacts == old books.contacts
+    }
+
+    invariant 0 <= @gifts_since(old self) <= @sent_since(old self, :appeal)
+    invariant books.raised.units == old books.raised.units + @gifts_since(old self) * @gift.units
+    invariant if @last_gift_month != old @last_gift_month { @gifts_since(old self) > 0 }
+    invariant @gift == old @gift and @monthly_gift == old @monthly_gift
+    invariant @sent_since(old self, :monthly_ask) >= 0
+    invariant @state == old @state
+      or (old @state == :one_time
+        and @state == :monthly
+        and @sent_since(old self, :monthly_ask) > 0)
+      or (old @state == :lapsed and @state == :one_time and @sent_since(old self, :appeal) > 0)
+    invariant {
+      due = @thanks_due(old self, mailings[..at], schedule.thank_gifts)
+      @is_thanked(old self, due, books.held_back - old books.held_back)
+    }
+
+    contact = contact_for(mailing)
+    turn = turn_of(contact, earlier: mailings[..at].count(earlier => earlier == mailing))
+    if mailing == :thank_you {
+      @thank(month, turn, edit books)
+    } else if @contact(contact, month, turn, edit books) {
+      said_yes = @answer(mailing, month, turn, edit books)
+      @tire(contact)  // An ask costs later, and not in its own answer.
+      if said_yes and schedule.thank_gifts { @thank_for_yes(month, turn, edit books) }
+    }
+  }
+}
+
+inline fn Supporter.lapse_if_idle(edit self, month: Month) {
+  if @state == :one_time and month - @last_gift_month >= @plan.assumptions.lapse_after_months {
+    @state = :lapsed
+  }
 }
 
 // Sends a contact if it's allowed, and returns whether it was sent.
@@ -274,6 +297,8 @@ fn Supporter.contact(edit self, kind: Contact, month: Month, turn: Int, edit boo
   if @interest.leaves(@group.opt_out, @luck.roll(:opts_out, month, turn)) { @log.opt_out() }
   true
 }
+
+fn Supporter.tire(edit self, contact: Contact) { @interest.fade(@fatigue * contact.tiring) }
 
 // Returns whether they said yes, with a gift or a sign-up.
 fn Supporter.answer(
@@ -306,17 +331,18 @@ fn Supporter.answer(
       @state = :monthly
       true
     }
-    :thank_you => {
-      @interest.grow(@plan.assumptions.warmth)
-      false
-    }
+    :thank_you => false  // It asks for nothing.
   }
 }
 
-// Thanks them for a yes, unless they've opted out or reached their cap.
-fn Supporter.thank(edit self, month: Month, ask_turn: Int, edit books: Books) {
-  thanks = Contact.thank_you
-  if not @contact(thanks, month, turn_of_thanks(ask_turn), edit books) { return }
+// Sends a thank-you of either kind, unless they've opted out or reached their cap.
+inline fn Supporter.thank(edit self, month: Month, turn: Int, edit books: Books) {
+  if not @contact(:thank_you, month, turn, edit books) { return }
   @interest.grow(@plan.assumptions.warmth)
-  @interest.fade(@fatigue * thanks.tiring)
+  @tire(:thank_you)
+}
+
+// A claim on `live` tells these apart from the calendar's own thank-yous by this function's name.
+fn Supporter.thank_for_yes(edit self, month: Month, ask_turn: Int, edit books: Books) {
+  @thank(month, turn_of_thanks(ask_turn), edit books)
 }
