@@ -2,6 +2,8 @@
 import ./plan { Calendar, Plan }
 import ./schedule { Schedule }
 
+pub const mix_name = "Best mix"
+
 pub type Lineup {
   schedules: List<Schedule>,     // one for each of the plan's calendars
   pub readonly mix: List<Int>?,  // which of those the mix sends to each group
@@ -17,11 +19,20 @@ pub fn Lineup.size(self) -> Size {
   @schedules.size + if @mix is none { 0 } else { 1 }
 }
 
+// The mix comes last. Other code asks this, and doesn't count on its place.
+pub fn Lineup.is_mix(self, calendar: Int) -> Bool {
+  @mix is not none and calendar == @schedules.size
+}
+
+pub fn Lineup.names(self, plan: Plan) -> List<Text> {
+  List.filled_by(@size(), at => if @is_mix(at) { mix_name } else { plan.calendars[at].name })
+}
+
 // What one of the calendars sends to one of the plan's groups.
 pub fn Lineup.schedule(self, calendar: Int, group: Int) -> read Schedule {
   claim @sent(calendar, group) == result
 
-  if calendar == @schedules.size and @mix is some(chosen) { return @schedules[chosen[group]] }
+  if @is_mix(calendar) and @mix is some(chosen) { return @schedules[chosen[group]] }
   @schedules[calendar]
 }
 

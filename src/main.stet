@@ -4,10 +4,11 @@
 import cli
 import io
 import system
+import ./lineup { Lineup, mix_name }
 import ./mix { choose_mix }
 import ./plan as plans { Plan, as_assumed }
 import ./report
-import ./scope { Scope, mix_name, whole_plan }
+import ./scope { Scope, whole_plan }
 import ./simulation { simulate_plan }
 import ./study { study_plan }
 import ./timeline
@@ -24,7 +25,10 @@ Options is cli.Cli { plan as "PLAN", group as "--group NAME" }
 
 fn compare(plan: Plan, scope: Scope, as_csv: Bool) -> Text {
   outcomes = simulate_plan(plan, as_assumed, scope).outcomes
-  if as_csv { return timeline.text(scope.calendar_names(plan), outcomes) }
+  if as_csv {
+    return timeline.text(Lineup.new(plan, scope.mix).names(plan), outcomes)
+  }
+
   report.text(plan, scope, outcomes, study_plan(plan, scope))
 }
 

@@ -1,9 +1,10 @@
 // The report that people read.
 import unicode { Align }
+import ./lineup { Lineup }
 import ./mix { Mix }
 import ./outcome { Outcome, year_count }
 import ./plan { Money, Percent, Plan, as_assumed }
-import ./scope { Scope, whole_plan }
+import ./scope { Scope }
 import ./scores { Scores }
 import ./study { Side, Study, constant_leader }
 
@@ -11,7 +12,7 @@ import ./study { Side, Study, constant_leader }
 pub fn text(plan: Plan, scope: Scope, outcomes: [Outcome], study: Study) -> Text {
   supporters = scope.supporters(plan).with_commas()
   in_group = if scope.group is some(at) { " in \"{plan.groups[at].name}\"" } else { "" }
-  names = scope.calendar_names(plan)
+  names = Lineup.new(plan, scope.mix).names(plan)
   sections = [
     "Ten years of {supporters} invented supporters{in_group} (seed {plan.seed})\n",
     income_table(names, outcomes),
@@ -24,7 +25,7 @@ pub fn text(plan: Plan, scope: Scope, outcomes: [Outcome], study: Study) -> Text
 
 // What each group nets under each calendar, and which one it's sent.
 pub fn group_table(plan: Plan, mix: Mix) -> Text {
-  names = whole_plan.calendar_names(plan)
+  names = Lineup.new(plan, none).names(plan)
   var heading: List<Text> = ["NET INCOME BY GROUP"]
   heading.extend(names)
   var rows: List<List<Text>> = [heading + ["Send"]]
@@ -153,7 +154,7 @@ fn verdict(plan: Plan, scope: Scope, study: Study) -> List<Text> {
   // Each side's tipping point is given, and none without a warning after it.
   claim every side: Side {
     if study.tipping_point(side) is not none and not nobody_tires {
-      result.has(margin_for_error(scope.calendar_names(plan), study, side))
+      result.has(margin_for_error(Lineup.new(plan, scope.mix).names(plan), study, side))
     }
   }
 
@@ -166,7 +167,8 @@ fn verdict(plan: Plan, scope: Scope, study: Study) -> List<Text> {
     result.has(mix_warning)
   }
 
-  names = scope.calendar_names(plan)
+  lineup = Lineup.new(plan, scope.mix)
+  names = lineup.names(plan)
   lowest = study.trials[0].percent
   highest = study.trials[study.trials.size - 1].percent
   scores = study.assumed().scores
@@ -194,7 +196,7 @@ fn verdict(plan: Plan, scope: Scope, study: Study) -> List<Text> {
   tests = "every fatigue test, from {lowest}% to {highest}% of assumed"
   if study.dependable is some(calendar) {
     lines.push("{quoted_name(names, calendar)} is dependable: it leads in {tests}.")
-    if calendar == plan.calendars.size { lines.push(mix_warning) }  // The mix is last.
+    if lineup.is_mix(calendar) { lines.push(mix_warning) }
   } else if constant_leader(study.trials) is some(calendar) {
     lines.push("{quoted_name(names, calendar)} leads in {tests}.")
     lines.push("No calendar is dependable, though, since a lead marked close could be luck.")

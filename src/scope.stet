@@ -4,11 +4,10 @@ import ./plan { Group, Plan }
 // Groups and calendars are known by their place in the plan.
 pub data Scope {
   group: Int? = none,      // the only group that counts, or none for them all
-  mix: List<Int>? = none,  // each group's calendar in a mix, which is compared after the plan's own
+  mix: List<Int>? = none,  // each group's calendar, if a mix is compared too
 }
 
 pub const whole_plan = Scope {}
-pub const mix_name = "Best mix"
 
 pub fn Scope.first_group(self) -> Int { @group else 0 }
 
@@ -33,10 +32,4 @@ pub fn Scope.first_supporter(self, plan: Plan) -> Int {
 // The fatigue tests are multiples of each group's own, so without any they vary nothing.
 pub fn Scope.has_fatigue(self, plan: Plan) -> Bool {
   @groups(plan).any(group => group.fatigue > 0.0)
-}
-
-pub fn Scope.calendar_names(self, plan: Plan) -> List<Text> {
-  var names = plan.calendars.map(calendar => "{calendar.name}")
-  if @mix is not none { names.push(mix_name) }
-  names
 }

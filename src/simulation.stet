@@ -14,7 +14,7 @@ import ./tally { Tally, first_id, headcount }
 const part_count = 32
 
 pub data Simulation {
-  outcomes: List<Outcome>,  // one for each of the plan's calendars, and then one for any mix
+  outcomes: List<Outcome>,  // one for each calendar in the lineup
   survey: Survey,
 }
 
