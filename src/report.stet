@@ -3,7 +3,7 @@ import unicode { Align }
 import ./lineup { Lineup }
 import ./mix { Mix }
 import ./outcome { Outcome, year_count }
-import ./plan { Money, Percent, Plan, as_assumed }
+import ./plan { Group, Money, Percent, Plan, as_assumed }
 import ./scope { Scope }
 import ./scores { Scores }
 import ./study { Side, Study, constant_leader }
@@ -132,6 +132,14 @@ fn quoted_name(names: [Text], calendar: Int) -> Text { "\"{names[calendar]}\"" }
 const rough_warning = "Take these as rough: with another seed, or at an untried percentage, the winner may change sooner."
 const mix_warning = "It was chosen on these same people, which can flatter it. Try other seeds."
 
+spec fn gives_tipping_point(line: Str) -> Bool { line.starts_with("If fatigue is") }
+
+spec fn warns_after_tipping_points(lines: [Text]) -> Bool {
+  every at, line in lines {
+    if gives_tipping_point(line) { lines[at + 1..].has(rough_warning) }
+  }
+}
+
 fn verdict(plan: Plan, scope: Scope, study: Study) -> List<Text> {
   // Nobody is left thinking that a group's fatigue was tested when it wasn't.
   spec nobody_tires = every group in scope.groups(plan) { group.fatigue == 0.0 }
@@ -154,13 +162,11 @@ fn verdict(plan: Plan, scope: Scope, study: Study) -> List<Text> {
   // Each side's tipping point is given, and none without a warning after it.
   claim every side: Side {
     if study.tipping_point(side) is not none and not nobody_tires {
-      result.has(margin_for_error(Lineup.new(plan, scope.mix).names(plan), study, side))
+      result.has(tipping_point_line(Lineup.new(plan, scope.mix).names(plan), study, side))
     }
   }
 
-  claim every at, line in result {
-    if line.starts_with("If fatigue is") { result[at + 1..].has(rough_warning) }
-  }
+  claim warns_after_tipping_points(result)
 
   // The mix is never called dependable without a warning.
   claim if scope.mix is not none and study.dependable == plan.calendars.size and not nobody_tires {
@@ -169,53 +175,44 @@ fn verdict(plan: Plan, scope: Scope, study: Study) -> List<Text> {
 
   lineup = Lineup.new(plan, scope.mix)
   names = lineup.names(plan)
-  lowest = study.trials[0].percent
-  highest = study.trials[study.trials.size - 1].percent
-  scores = study.assumed().scores
-  var lines: List<Text> = ["VERDICT"]
-  if scores.leader() is some(winner) {
-    lead = money(scores.lead())
-    caution = if scores.is_close { ", which could be luck" } else { "" }
-    lines.push("With fatigue as assumed, {quoted_name(names, winner)} wins by {lead}{caution}.")
-  } else {
-    lines.push("With fatigue as assumed, the top calendars tie.")
-  }
+  opening: List<Text> = ["VERDICT", winner_line(names, study.assumed().scores)]
+  if not scope.has_fatigue(plan) { return opening + [no_fatigue_line(scope)] }
 
-  if not scope.has_fatigue(plan) {
-    whose = if scope.group is none { "every group's" } else { "this group's" }
-    lines.push("No calendar is dependable: {whose} fatigue is 0, so the tests vary nothing.")
-    return lines
-  }
+  opening
+    + tipping_point_lines(names, study)
+    + dependable_lines(names, lineup, study)
+    + untested_lines(scope.groups(plan))
+}
 
-  if scores.leader() is not none {
-    lines.push(margin_for_error(names, study, :lower))
-    lines.push(margin_for_error(names, study, :higher))
-    if study.if_lower is not none or study.if_higher is not none { lines.push(rough_warning) }
-  }
+fn winner_line(names: [Text], scores: Scores) -> Text {
+  claim not gives_tipping_point(result)
 
-  tests = "every fatigue test, from {lowest}% to {highest}% of assumed"
-  if study.dependable is some(calendar) {
-    lines.push("{quoted_name(names, calendar)} is dependable: it leads in {tests}.")
-    if lineup.is_mix(calendar) { lines.push(mix_warning) }
-  } else if constant_leader(study.trials) is some(calendar) {
-    lines.push("{quoted_name(names, calendar)} leads in {tests}.")
-    lines.push("No calendar is dependable, though, since a lead marked close could be luck.")
-  } else {
-    lines.push("No calendar is dependable: none leads in {tests}.")
-  }
+  winner = scores.leader() else return "With fatigue as assumed, the top calendars tie."
+  lead = money(scores.lead())
+  caution = if scores.is_close { ", which could be luck" } else { "" }
+  "With fatigue as assumed, {quoted_name(names, winner)} wins by {lead}{caution}."
+}
 
-  // The warning follows the heading, the winner and the two sides.
-  prove every at, line in lines {
-    if line.starts_with("If fatigue is") { at < 4 and lines.size > 4 and lines[4] == rough_warning }
-  }
+fn no_fatigue_line(scope: Scope) -> Text {
+  whose = if scope.group is none { "every group's" } else { "this group's" }
+  "No calendar is dependable: {whose} fatigue is 0, so the tests vary nothing."
+}
 
-  untested = scope.groups(plan).filter(group => group.fatigue == 0.0)
-  notes = untested.map(group => "The tests don't vary \"{group.name}\", whose fatigue is 0.")
-  lines + notes
+// A tie has no winner to change, and so gets no lines.
+fn tipping_point_lines(names: [Text], study: Study) -> List<Text> {
+  claim warns_after_tipping_points(result)
+
+  if study.assumed().scores.leader() is none { return [] }
+  var lines: List<Text> = [
+    tipping_point_line(names, study, :lower),
+    tipping_point_line(names, study, :higher),
+  ]
+  if study.if_lower is not none or study.if_higher is not none { lines.push(rough_warning) }
+  lines
 }
 
 // Says how wrong the fatigue assumption must be, in one direction, to change the winner.
-fn margin_for_error(names: [Text], study: Study, side: Side) -> Text {
+fn tipping_point_line(names: [Text], study: Study, side: Side) -> Text {
   // Each tipping point is reported on its own side, with the fatigue that it was found at.
   claim if side == :lower and study.if_lower is some(point) {
     lost = point.lost.percent
@@ -227,7 +224,7 @@ fn margin_for_error(names: [Text], study: Study, side: Side) -> Text {
     result.starts_with("If fatigue is {lost - as_assumed}% higher ({lost}% of assumed), ")
   }
 
-  claim if study.tipping_point(side) is none { not result.starts_with("If fatigue is") }
+  claim if study.tipping_point(side) is none { not gives_tipping_point(result) }
 
   if study.tipping_point(side) is some(found) {
     change = match found.lost.scores.leader() {
@@ -243,4 +240,30 @@ fn margin_for_error(names: [Text], study: Study, side: Side) -> Text {
     study.trials.map(trial => side.distance(trial.percent)).max() else panic("100% is tried")
   if furthest == 0 { return "No {side.name} fatigue was tested." }
   "It still wins if fatigue is {furthest}% {side.name}, the furthest tested."
+}
+
+fn dependable_lines(names: [Text], lineup: Lineup, study: Study) -> List<Text> {
+  claim every line in result { not gives_tipping_point(line) }
+
+  lowest = study.trials[0].percent
+  highest = study.trials[study.trials.size - 1].percent
+  tests = "every fatigue test, from {lowest}% to {highest}% of assumed"
+  if study.dependable is some(calendar) {
+    line = "{quoted_name(names, calendar)} is dependable: it leads in {tests}."
+    return if lineup.is_mix(calendar) { [line, mix_warning] } else { [line] }
+  }
+
+  leader =
+    constant_leader(study.trials) else return ["No calendar is dependable: none leads in {tests}."]
+  [
+    "{quoted_name(names, leader)} leads in {tests}.",
+    "No calendar is dependable, though, since a lead marked close could be luck.",
+  ]
+}
+
+fn untested_lines(groups: [Group]) -> List<Text> {
+  claim every line in result { not gives_tipping_point(line) }
+
+  untested = groups.filter(group => group.fatigue == 0.0)
+  untested.map(group => "The tests don't vary \"{group.name}\", whose fatigue is 0.")
 }
