@@ -41,9 +41,9 @@ pub spec fn is_best_start(groups: [Comparison], count: Int, start: Int) -> Bool 
 spec fn is_best_choice(group: Comparison, start: Int, chosen: Int) -> Bool {
   0 <= start < group.nets.size
     and 0 <= chosen < group.nets.size
-    and (chosen == start or is_better(group, chosen, start) == true)
+    and (chosen == start or group.beats(chosen, start))
     and every rival, net in group.nets {
-      if is_better(group, rival, start) == true {
+      if group.beats(rival, start) {
         net < group.nets[chosen] or (net == group.nets[chosen] and chosen <= rival)
       }
     }
@@ -91,9 +91,6 @@ fn Mix.new(take groups: List<Comparison>, calendar_count: Size) -> Mix {
   chosen = groups.map(group => choose(group, start))
   Mix { groups, start, chosen }
 }
-
-// Only claims call this. The result is optional because a proof takes it as none after a panic.
-fn is_better(group: Comparison, calendar: Int, start: Int) -> Bool? { group.beats(calendar, start) }
 
 fn choose(group: Comparison, start: Int) -> Int {
   require 0 <= start < group.nets.size
