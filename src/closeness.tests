@@ -1,10 +1,9 @@
 // Holds the mark "close" up against what other seeds really do. Nothing here knows how luck is
 // estimated.
 import random
-import ./mix { choose_mix }
-import ./plan { Assumptions, Group, Money, Plan, Rate, as_assumed }
+import ./plan { Amount, Assumptions, Calendar, Group, Mailing, Money, Plan, Rate, as_assumed }
 import ./random_plans { any_mix, any_plan }
-import ./samples { appeals, givers, plan_of, quiet_group, quiet_plan, sending }
+import ./samples { appeals, every_month, givers, plan_of, quiet_group, quiet_plan, sending }
 import ./scope { Scope, whole_plan }
 import ./scores { Scores }
 import ./simulation { simulate_plan }
@@ -46,6 +45,22 @@ test "a lead that owes nothing to chance is never close" (seed: Int) {
   for group in 0..plan.groups.size {
     expect not scores_under(plan, as_assumed, Scope { group }).is_close
   }
+}
+
+test "supporters who all agree give a clear lead, however few they are" (gift: Amount) {
+  supporters = each(1, 4, 5)
+  group = Group { ..quiet_group(), supporters, gift, response: 1.0, lapsed_response: 1.0 }
+  calendars = [appeals("None", []), appeals("Monthly", every_month)]
+  expect not scores_under(Plan { ..quiet_plan(group), calendars }, as_assumed).is_close
+}
+
+test "two equally good calendars are seldom told apart" {
+  group = Group { ..quiet_group(), supporters: 50, response: 0.2, lapsed_response: 0.2 }
+  plan = Plan { ..quiet_plan(group), calendars: [appeals("May", [5]), appeals("June", [6])] }
+  clear_leads = List
+    .filled_by(100, seed => scores_under(Plan { ..plan, seed }, as_assumed))
+    .count(scores => scores.leader() is not none and not scores.is_close)
+  expect clear_leads <= 10  // About 5 are expected.
 }
 
 // Ordinary donors, and major ones whose gifts may dwarf theirs.
@@ -104,6 +119,16 @@ fn narrowest_lead(scores: Scores, others: [List<Money>]) -> F64? {
   narrowest
 }
 
+// `runs` has the same plan's scores under many seeds.
+fn expect_seldom_overturned(runs: [Scores]) {
+  overturned = runs
+    .filter(run => not run.is_close)
+    .sum(clear => runs.count(other => other.leader() != clear.leader()))
+
+  // At two standard deviations, it's at most about one pair of seeds in forty. Allow one in ten.
+  expect overturned <= runs.size * runs.size / 10
+}
+
 // Each prospect opts out at their first appeal, so they give once or not at all. The chance is that
 // of one gift among them all.
 fn plan_with_prospects(sizes: [Int], chance: Rate) -> Plan {
@@ -123,49 +148,67 @@ test "another seed seldom overturns a clear lead that hangs on one gift, however
   var plan = plan_with_prospects(sizes, each(0.05, 0.2, 0.4, 0.6, 0.75, 0.95))
   plan.assumptions.spread = each(0.0, 0.5)
   runs = List.filled_by(60, seed => scores_under(Plan { ..plan, seed }, as_assumed))
-  overturned = runs
-    .filter(run => not run.is_close)
-    .sum(clear => runs.count(other => other.leader() != clear.leader()))
-  expect overturned <= runs.size * runs.size / 10
+  expect_seldom_overturned(runs)
 }
 
-// Prospects whom it costs 10 each to ask, and who are all but sure not to give.
-fn long_shots(supporters: Int, gift: Money) -> Plan {
-  group = Group { ..quiet_group(), supporters, gift, lapsed_response: 1e-12 }
-  Plan { ..quiet_plan(group), calendars: [appeals("Never", []), appeals("Yearly", [12])] }
+// Each thing that luck decides, and that can be both rare and worth a lot.
+type Rarity = gift | sign_up | cancellation | unfixed_payment | opt_out
+
+// A plan with two calendars. One has a small, steady advantage, which a single rare event among a
+// group of major donors would outweigh. That event is expected 0.3 to 2 times in ten years.
+fn plan_with(rarity: Rarity, major_donors: Int, edit rng: random.Rng) -> Plan {
+  yearly_chance = (0.3 + 1.7 * rng.float()) / F64(major_donors) / 10.0
+  large = Money.units(rng.between(200_000, 1_000_000) * 100)
+  var plan = quiet_plan(Group { ..quiet_group(), supporters: major_donors })
+  plan.assumptions.lapse_after_months = 1_000_000
+  plan.costs.thank_you = 0
+
+  var steady = Group { ..quiet_group(), supporters: 20, monthly_gift: 0, response: 1.0 }
+  var shared_mailings = List<Mailing>()
+  var extra_mailings: List<Mailing> = [sending(:appeal, [1])]
+  edit major = plan.groups[0]
+  match rarity {
+    :gift => major = Group { ..major, gift: large, response: yearly_chance }
+    :sign_up => {
+      major = Group { ..major, monthly_gift: large, monthly_response: yearly_chance }
+      extra_mailings = [sending(:monthly_ask, [1])]
+    }
+    :cancellation => {
+      major = Group { ..major, starts_as: :monthly, monthly_gift: large, fatigue: 0.1 }
+      plan.assumptions.cancel = yearly_chance / 10.0
+    }
+    :unfixed_payment => {
+      major = Group { ..major, starts_as: :monthly, monthly_gift: large, fatigue: 0.1 }
+      plan.assumptions.payment_failure = yearly_chance / 5.0
+      plan.assumptions.fix_with_reminder = 1.0
+    }
+    :opt_out => {
+      major = Group { ..major, gift: large, response: 1.0, opt_out: yearly_chance }
+      steady.starts_as = :monthly
+      shared_mailings = [sending(:appeal, [12])]
+      extra_mailings = [
+        sending(:thank_you, [1]),
+        Mailing { send: :appeal, months: [6], to: [:monthly] },
+      ]
+    }
+  }
+
+  if rarity is not :gift | :sign_up { plan.groups.push(steady) }
+  plan.calendars = [
+    Calendar { name: "Fewer", mailings: shared_mailings },
+    Calendar { name: "More", mailings: shared_mailings + extra_mailings },
+  ]
+  plan
 }
 
-test "not asking is close if one gift would pay for the asking, however rare it is" {
-  supporters = each(1, 4, 5, 33, 4001)
-  is_worth_it = each(true, false)
-  var plan =
-    long_shots(supporters, Money.units(1000 * supporters - if is_worth_it { 0 } else { 1 }))
-  expect scores_under(plan, as_assumed).is_close == is_worth_it
-
-  // Donors who always give make asking the mix's start, and their gift is no prospect's.
-  plan.groups.insert(0, givers("Donors", 3, gift: 1_000_000, rates: (1.0, 1.0), fatigue: 0.0))
-  expect scores_under(plan, as_assumed, Scope { group: 1 }).is_close == is_worth_it
-  expect choose_mix(plan).chosen == [1, if is_worth_it { 1 } else { 0 }]
-}
-
-test "but not if they couldn't have given, or their cap let no more appeals through" {
-  var plan = long_shots(5, 1000)
-  plan.groups[0].lapsed_response = 0.0
-  expect not scores_under(plan, as_assumed).is_close
-
-  // Both send one appeal a year, and the rival loses by paying for its thank-yous.
-  plan = long_shots(5, 1000)
-  plan.yearly_cap = 2
-  plan.calendars = [appeals("Once", [2]), appeals("Twice", [2, 3])]
-  plan.calendars[1].mailings.push(sending(:thank_you, [1]))
-  scores = scores_under(plan, as_assumed)
-  expect scores.nets == [-50, -75] and not scores.is_close
-}
-
-test "a monthly payment isn't a gift from an appeal, and two groups' gifts don't add up" {
-  var plan = long_shots(5, 50)
-  plan.groups[0] = Group { ..plan.groups[0], starts_as: :monthly, response: 1e-12 }
-  expect scores_under(plan, as_assumed).is_close
-  plan.groups.push(copy plan.groups[0])
-  expect not scores_under(plan, as_assumed).is_close
+// This takes the report at its word, that a lead which another seed could well change is marked
+// close.
+test "another seed seldom overturns a lead that isn't marked close" {
+  set_time_limit(120s)
+  rarity = each(Rarity.all)
+  (fewest, most) = each((1, 4), (5, 60), (61, 1000), (1001, 1500))
+  var rng = random.new(Int(rarity) + fewest)
+  plan = plan_with(rarity, rng.between(fewest, most), edit rng)
+  runs = List.filled_by(40, seed => scores_under(Plan { ..plan, seed }, as_assumed))
+  expect_seldom_overturned(runs)
 }

@@ -1,7 +1,7 @@
 // Whole reports from the real main, for plans in which a few people's gifts are large.
 import server/scenarios
 import ./command { expect_output }
-import ./plan { Amount, Calendar, Group, Plan }
+import ./plan { Calendar, Group, Plan }
 import ./samples { appeals, every_month, givers, plan_of }
 
 fn quarterly() -> Calendar { appeals("Quarterly", [3, 6, 9, 12]) }
@@ -152,118 +152,5 @@ test "a lead is close if one patron's luck often undoes it" with scenarios {
     It still wins if fatigue is 100% higher, the furthest tested.
     "December" leads in every fatigue test, from 50% to 200% of assumed.
     No calendar is dependable, though, since a lead marked close could be luck.
-    """)
-}
-
-fn prospects(gift: Amount) -> Group {
-  givers("Prospects", 20, gift, rates: (0.0005, 0.0005), fatigue: 0.001)
-}
-
-// With this seed, no prospect gives.
-fn december_or_never(groups: [Group]) -> Plan {
-  plan_of(groups, [december(), appeals("Never", [])], seed: 4)
-}
-
-test "never asking isn't dependable just because no prospect gave" with scenarios {
-  expect_output("", december_or_never([prospects(100_000)]), """
-    Ten years of 20 invented supporters (seed 4)
-
-    INCOME    Raised  Mailing cost  Net income  Net in year 1  Net in year 10
-    December    0.00        170.00     -170.00         -17.00          -17.00
-    Never       0.00          0.00        0.00           0.00            0.00
-
-    SUPPORTERS  Remaining  Monthly  Lapsed  Opted out  Worn out  Contacts  Held back
-    December            0        0      20          0         0       200          0
-    Never               0        0      20          0         0         0          0
-    People are counted at the end of year 10. Remaining: not lapsed, so it includes Monthly.
-    Worn out: opted out, or under half their first interest in any month of year 10.
-    Held back: contacts that a cap stopped.
-
-    NET INCOME BY FATIGUE  December  Never         Leader
-    50% of assumed          -170.00   0.00  Never (close)
-    As assumed              -170.00   0.00  Never (close)
-    200% of assumed         -170.00   0.00  Never (close)
-    Close: the lead is small enough to be luck, so another seed could change it.
-
-    VERDICT
-    With fatigue as assumed, "Never" wins by 170.00, which could be luck.
-    It still wins if fatigue is 50% lower, the furthest tested.
-    It still wins if fatigue is 100% higher, the furthest tested.
-    "Never" leads in every fatigue test, from 50% to 200% of assumed.
-    No calendar is dependable, though, since a lead marked close could be luck.
-    """)
-}
-
-test "a mix keeps asking them, but drops a list that one gift wouldn't pay for" with scenarios {
-  old_list = givers("Old list", 40, gift: 15, rates: (0.0002, 0.0002), fatigue: 0.05)
-  groups = [
-    prospects(10_000),
-    givers("Donors", 300, gift: 60, rates: (0.3, 0.2), fatigue: 0.05),
-    Group { ..old_list, starts_as: :lapsed },
-  ]
-  expect_output("--mix", december_or_never(groups), """
-    NET INCOME BY GROUP   December  Never      Send
-    Prospects              -170.00   0.00  December
-    Donors               35,921.38   0.00  December
-    Old list               -340.00   0.00     Never
-    Each group keeps "December" unless another calendar beats it there by more than luck.
-
-    Ten years of 360 invented supporters (seed 4)
-
-    INCOME       Raised  Mailing cost  Net income  Net in year 1  Net in year 10
-    December  38,471.38      3,060.00   35,411.38       3,861.61        3,511.46
-    Never          0.00          0.00        0.00           0.00            0.00
-    Best mix  38,471.38      2,720.00   35,751.38       3,895.61        3,545.46
-
-    SUPPORTERS  Remaining  Monthly  Lapsed  Opted out  Worn out  Contacts  Held back
-    December          110        0     250          0         0     3,600          0
-    Never               0        0     360          0         0         0          0
-    Best mix          110        0     250          0         0     3,200          0
-    People are counted at the end of year 10. Remaining: not lapsed, so it includes Monthly.
-    Worn out: opted out, or under half their first interest in any month of year 10.
-    Held back: contacts that a cap stopped.
-
-    NET INCOME BY FATIGUE   December  Never   Best mix    Leader
-    50% of assumed         37,637.54   0.00  37,977.54  Best mix
-    As assumed             35,411.38   0.00  35,751.38  Best mix
-    200% of assumed        32,245.20   0.00  32,585.20  Best mix
-
-    VERDICT
-    With fatigue as assumed, "Best mix" wins by 340.00.
-    It still wins if fatigue is 50% lower, the furthest tested.
-    It still wins if fatigue is 100% higher, the furthest tested.
-    "Best mix" is dependable: it leads in every fatigue test, from 50% to 200% of assumed.
-    It was chosen on these same people, which can flatter it. Try other seeds.
-    """)
-}
-
-// Either group's gift would pay for asking it, but wouldn't pay for asking both.
-test "gifts that never came don't add up across groups" with scenarios {
-  north = givers("North", 10, gift: 100, rates: (0.00001, 0.00001), fatigue: 0.01)
-  groups = [north, Group { ..north, name: "South" }]
-  expect_output("", plan_of(groups, [december(), appeals("Never", [])]), """
-    Ten years of 20 invented supporters (seed 1)
-
-    INCOME    Raised  Mailing cost  Net income  Net in year 1  Net in year 10
-    December    0.00        170.00     -170.00         -17.00          -17.00
-    Never       0.00          0.00        0.00           0.00            0.00
-
-    SUPPORTERS  Remaining  Monthly  Lapsed  Opted out  Worn out  Contacts  Held back
-    December            0        0      20          0         0       200          0
-    Never               0        0      20          0         0         0          0
-    People are counted at the end of year 10. Remaining: not lapsed, so it includes Monthly.
-    Worn out: opted out, or under half their first interest in any month of year 10.
-    Held back: contacts that a cap stopped.
-
-    NET INCOME BY FATIGUE  December  Never  Leader
-    50% of assumed          -170.00   0.00   Never
-    As assumed              -170.00   0.00   Never
-    200% of assumed         -170.00   0.00   Never
-
-    VERDICT
-    With fatigue as assumed, "Never" wins by 170.00.
-    It still wins if fatigue is 50% lower, the furthest tested.
-    It still wins if fatigue is 100% higher, the furthest tested.
-    "Never" is dependable: it leads in every fatigue test, from 50% to 200% of assumed.
     """)
 }

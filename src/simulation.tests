@@ -1,8 +1,7 @@
 import ./books { Books }
-import ./plan as plans { Amount, Calendar, Group }
+import ./plan as plans { Calendar, Group }
 import ./random_plans { any_mix, any_plan }
 import ./samples { appeals, every_month, quiet_group, quiet_plan, sending }
-import ./study { scores_under }
 
 const example: [u8] = embed "../examples/river-trust.json"
 
@@ -85,15 +84,6 @@ test "gifts arrive at the stated rate" {
   expect 1870 * 50 < simulate_plan(plan, 100).outcomes[0].books().raised < 2130 * 50
 }
 
-test "two equally good calendars are seldom told apart" {
-  group = Group { ..quiet_group(), supporters: 50, response: 0.2, lapsed_response: 0.2 }
-  plan = Plan { ..quiet_plan(group), calendars: [appeals("May", [5]), appeals("June", [6])] }
-  clear_leads = List
-    .filled_by(100, seed => scores_under(Plan { ..plan, seed }, 100))
-    .count(scores => scores.leader() is not none and not scores.is_close)
-  expect clear_leads <= 10  // About 5 are expected.
-}
-
 test "a March appeal has the same luck, whatever else a calendar sends" {
   group = Group { ..quiet_group(), supporters: 200, response: 0.3, lapsed_response: 0.3 }
   busy = [sending(:thank_you, every_month), sending(:monthly_ask, [3]), sending(:appeal, [2, 3])]
@@ -153,13 +143,6 @@ test "thanking a yes doesn't change who would opt out at the calendar's own mail
   // The group is one person, whom the extra contacts may drive away but can never keep.
   opted_out = simulate_plan(plan, 100).outcomes.map(outcome => outcome.months[0].opted_out)
   expect opted_out[0] <= opted_out[1]
-}
-
-test "supporters who all agree give a clear lead, however few they are" (gift: Amount) {
-  supporters = each(1, 4, 5)
-  group = Group { ..quiet_group(), supporters, gift, response: 1.0, lapsed_response: 1.0 }
-  calendars = [appeals("None", []), appeals("Monthly", every_month)]
-  expect not scores_under(Plan { ..quiet_plan(group), calendars }, 100).is_close
 }
 
 test "settings that have no upper limit work at their extremes" {
