@@ -39,21 +39,18 @@ fn any_group(edit rng: random.Rng, number: Int) -> Group {
   }
 }
 
-// Returns none for one with no months or nobody to go to, which a plan can't hold.
-fn any_mailing(edit rng: random.Rng) -> Mailing? {
+fn any_mailing(edit rng: random.Rng) -> Mailing {
   send = MailingKind.all[rng.below(3)]
-  months = List.filled_by(rng.below(7), _ => MonthOfYear(rng.between(1, 12)))
-  is_open = send == :monthly_ask or rng.chance(0.5)
-  audience_size = rng.between(0, 4)
-  to = if is_open { none } else { some(rng.sample(GivingState.all, audience_size)) }
-  if months.is_empty() or to?.size == 0 { return none }
-  Mailing { send, months, to }
+  months = List.filled_by(rng.between(1, 6), _ => MonthOfYear(rng.between(1, 12)))
+  if send == :monthly_ask or rng.chance(0.5) { return Mailing { send, months } }
+  audience_size = rng.between(1, 4)
+  Mailing { send, months, to: rng.sample(GivingState.all, audience_size) }
 }
 
 fn any_calendar(edit rng: random.Rng, number: Int) -> Calendar {
   Calendar {
     name: "Calendar {number}",
-    mailings: List.filled_by(rng.below(7), _ => any_mailing(edit rng)).filter_map(drawn => drawn),
+    mailings: List.filled_by(rng.below(7), _ => any_mailing(edit rng)),
   }
 }
 
