@@ -3,7 +3,8 @@
 // theirs.
 import ./plan { Headcount }
 
-// Where a share of the variance was measured. The small groups' share is measured twice.
+// Where a share of the variance was measured. A handful has up to 4 people, a small group up to
+// 4,000, and a large one more. The small groups' share is measured twice.
 pub type Estimate = handful_pooled | small_own | small_averaged | large_own
 
 pub type Rerunning =
