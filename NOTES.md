@@ -55,7 +55,6 @@ Close leads:
 The plan:
 - Any fatigue above 0 counts as varied, even one that changes no figure because it's tiny or its
   group is never contacted.
-- A plan has to list at least one fatigue test other than 100.
 - Calendars' names have to differ, and so do groups', by more than case, spaces at their ends, or
   how an accent was typed. `--group` matches its NAME in the same way.
 - `--mix` matches a plan's own "Best mix" in that way too, and refuses it even if no group would switch.

@@ -1,23 +1,23 @@
 # goodwill
 
 Another appeal nearly always raises money this month, even when it costs supporters later. `goodwill`
-steps invented supporters through ten years of each of your contact calendars. It reports net income
-and who's left, and then how wrong your fatigue assumption must be to change the winner.
+helps a charity's fundraisers to decide how often to ask. You give it a **plan**, which is a JSON file
+of your donor groups, your mailing costs and the contact calendars that you want to compare. It steps
+invented supporters through ten years of each calendar, and reports the net income and who's left.
+
+The answer depends on **fatigue**, which is how much of a supporter's interest each ask costs. You
+have to guess that, so the report also says how wrong your guess must be to change the winner.
+
+## Try it
+Run these in the project's folder. The first takes a few minutes, since it proves and tests the
+program as it builds it.
 
     stet release -o out/goodwill
     out/goodwill examples/river-trust.json
-    out/goodwill --csv examples/river-trust.json    # each calendar month by month, for a spreadsheet
-    out/goodwill --group "Loyal donors" examples/river-trust.json    # one group alone
-    out/goodwill --mix examples/river-trust.json    # a calendar for each group
 
-The CSV has no byte-order mark, so import it as UTF-8. Its `worn_out` is each month's own count. The
-report's "Worn out" counts, once each, everyone who's worn out at the end of any month of year 10.
-
-The winner is the calendar with the highest net income over the ten years. Nothing is discounted,
-and no value is put on the supporters who remain afterward.
-
-In [the example's report](examples/river-trust.txt), appealing every month nets the most in year 1
-and the least over ten years. It ends:
+That [plan](examples/river-trust.json) compares three calendars on 10,000 supporters. In
+[its report](examples/river-trust.txt), appealing every month nets the most in year 1 and the least
+over ten years. The report ends:
 
     With fatigue as assumed, "Quarterly" wins by 68,222.35.
     If fatigue is 25% lower (75% of assumed), "Every month" wins instead.
@@ -25,100 +25,26 @@ and the least over ten years. It ends:
     Take these as rough: with another seed, or at an untried percentage, the winner may change sooner.
     No calendar is dependable: none leads in every fatigue test, from 25% to 400% of assumed.
 
-A tipping point need not be the very nearest, since not every percentage is tried. Where calendars
-run close, luck can change the winner sooner, or between two tests that it wins. To try more, list
-them in `fatigue_tests`.
+## Writing a plan
+A plan needs a yearly cap on contacts, your costs, at least one group and at least two calendars. Start
+from a copy of the example, or from this smaller one:
 
-A calendar is **dependable** only if the tests vary some group's fatigue, and it has the highest net
-income in them all, by more than luck would explain. [Close leads](#close-leads) says what that means.
+    {
+      "yearly_cap": 12,
+      "costs": { "appeal": 0.85, "monthly_ask": 1.40, "thank_you": 0.60, "payment_reminder": 1.00 },
+      "groups": [{
+        "name": "Donors", "supporters": 2000, "gift": 40, "monthly_gift": 10,
+        "response": 0.10, "lapsed_response": 0.03, "monthly_response": 0.02,
+        "opt_out": 0.003, "fatigue": 0.06
+      }],
+      "calendars": [
+        { "name": "Quarterly", "mailings": [{ "send": "appeal", "months": [3, 6, 9, 12] }] },
+        { "name": "December", "mailings": [{ "send": "appeal", "months": [12] }] }
+      ]
+    }
 
-The tests are multiples of the plan's own figures, so they can't expose a fatigue that's far too
-low. A fatigue of exactly 0 isn't varied at all, and the verdict ends by naming each such group. If
-every group's is 0, it says only who wins, and that no calendar is dependable.
-
-Results shift with the seed, and less so with more supporters. On four cores, the example takes a
-second or two, and under a minute with a million supporters.
-
-It exits with 1 for a bad plan, 2 for a bad command line, an unknown group or an unreadable file,
-and 3 if output was lost.
-
-## Close leads
-A lead is **close**, and so could be luck, if any of these holds against some rival. The same rules
-judge each fatigue test, a group that's shown alone and a switch in a mix.
-- **It's within two standard deviations** of how much it varies from seed to seed. That's estimated
-  from the invented supporters, and from reruns of each group of up to 4,000 with new people.
-- **One major donor's luck often undoes it:** over a tenth of the reruns of the groups of four or
-  fewer would tie or overturn it.
-- **It could be one gift that never came.** The rival sends some group more appeals than the leader
-  does, and gets no gift from its appeals there in ten years, though the group's `response` or
-  `lapsed_response` is above 0. And the lead is no more than that group's `gift`.
-
-Apart from that last rule, a lead that owes nothing to chance is never close, however few people it
-comes from.
-
-**Some rare events can still be missed,** if they turn up in neither the plan nor its reruns:
-- A large monthly giver's sign-up, cancellation or unfixed payment, or a major donor's opt-out.
-- A rare gift that the last rule leaves out. The rival may send no more appeals than the leader, or
-  get some other gift from that group. Or the lead may be more than one `gift`, as when you stop
-  asking several groups of prospects at once.
-
-If your income hangs on such an event in a group of over 1,000, and it's expected about once in ten
-years, split that group into groups of 1,000 or fewer, which are rerun more. With 5,000 prospects and
-one expected sign-up, never asking was dependable on 13 seeds in 30, and on none once they were split
-into five. That takes up to nine times as long. It isn't needed for a gift that the last rule covers.
-Nor does it help in a smaller group, or with an event that's unlikely to come even once, so judge
-those by hand.
-
-## One group
-`--group NAME` prints the report, or with `--csv` the CSV, for that group alone. Case doesn't matter.
-Its people and their luck are the ones that it has in the whole plan, so the groups add up to the
-whole. Leaders, close leads, tipping points and what's dependable are judged from that group alone.
-[The report on "Loyal donors"](examples/river-trust-loyal.txt) has a different winner:
-
-    Ten years of 2,500 invented supporters in "Loyal donors" (seed 1)
-    ...
-    With fatigue as assumed, "Every month" wins by 246,687.27.
-
-## A calendar for each group
-`--mix` chooses each group's calendar, with fatigue as assumed. Every group starts on the calendar
-that nets the most for the whole plan. It switches only to one that beats that one, in that group, by
-more than luck. If several do, it takes the one that nets it the most.
-[On the example](examples/river-trust-mix.txt), two groups switch:
-
-    NET INCOME BY GROUP  Every month     Quarterly  Year end only           Send
-    New donors            -39,948.78     43,526.78      47,298.12      Quarterly
-    Loyal donors          658,763.92    412,076.65     153,967.99    Every month
-    Monthly givers        808,783.62  1,175,945.96   1,362,060.93  Year end only
-    Each group keeps "Quarterly" unless another calendar beats it there by more than luck.
-
-The usual report follows, with one more calendar, "Best mix", which sends each group its choice. Here
-it nets 27% more than "Quarterly". It's chosen once, so a fatigue test or a tipping point shows how
-that same mix fares if the assumption is wrong. If no group switches, there's no "Best mix".
-
-**The mix is chosen and scored on the same invented people, which can flatter it, most of all with
-many small groups.** A group that switched by luck still counts its gain, in the fatigue tests too.
-Try other seeds, and trust the switches that stay. The report warns of this whenever it calls the mix
-dependable.
-
-With `--csv`, only the months are printed, with those of "Best mix" last. `--mix` can't be used with
-`--group`, and exits with 1 if the plan has its own calendar named "Best mix".
-
-## Thanking gifts
-A calendar with `thank_gifts` sends a thank-you for each yes, besides its own mailings:
-
-    { "name": "Quarterly", "thank_gifts": true, "mailings": [ … ] }
-
-A yes is a gift in answer to an appeal, even from a lapsed or a monthly giver, or a sign-up in answer
-to a monthly ask. Monthly payments, fixed payments and gifts from before year 1 aren't thanked.
-
-It costs, warms and tires as any thank-you does, and shows in the contacts and the mailing cost. Like
-any contact, it can prompt an opt-out, and isn't sent after one. **It also counts toward the yearly
-cap,** so under a tight cap it can be held back, or take the place of a later ask.
-
-## The plan
-Start from a copy of [examples/river-trust.json](examples/river-trust.json). Rates run from 0 to 1,
-so 5% is 0.05. Amounts are in any one currency, up to 1,000,000. A setting is required unless it has
-a default, and an unknown one is refused.
+Rates run from 0 to 1, so 5% is 0.05. Amounts are in any one currency, up to 1,000,000. A setting is
+required unless it has a default, and an unknown one is refused.
 
 | Setting | Meaning | Default |
 |-|-|-|
@@ -127,7 +53,7 @@ a default, and an unknown one is refused.
 | `groups` | donor groups, with up to 10,000,000 supporters in all | |
 | `calendars` | two or more contact calendars | |
 | `assumptions` | rates that all groups share | see below |
-| `fatigue_tests` | percentages of every group's `fatigue` to try, besides 100 | 25, 50, 75, 125, 150, 200, 300, 400 |
+| `fatigue_tests` | percentages of every group's `fatigue` to try, besides 100. At least one has to differ from 100 | 25, 50, 75, 125, 150, 200, 300, 400 |
 | `seed` | picks the invented supporters and their luck | 1 |
 
 | In a group | Meaning | Default |
@@ -161,6 +87,94 @@ a default, and an unknown one is refused.
 | `cancel`, `payment_failure` | the chance each month that a monthly gift is canceled, or that it fails | 0.008, 0.02 |
 | `fix_with_reminder`, `fix_alone` | the chance of fixing a failed payment in a month with a reminder, and in one without | 0.6, 0.25 |
 
+### Thanking gifts
+A calendar with `thank_gifts` sends a thank-you for each yes, besides its own mailings:
+
+    { "name": "Quarterly", "thank_gifts": true, "mailings": [ … ] }
+
+A yes is a gift in answer to an appeal, even from a lapsed or a monthly giver, or a sign-up in answer
+to a monthly ask. Monthly payments, fixed payments and gifts from before year 1 aren't thanked.
+
+It costs, warms and tires as any thank-you does, and shows in the contacts and the mailing cost. Like
+any contact, it can prompt an opt-out, and isn't sent after one. **It also counts toward the yearly
+cap,** so under a tight cap it can be held back, or take the place of a later ask.
+
+## Reading the report
+The **winner** is the calendar with the highest net income over the ten years. Nothing is discounted,
+and no value is put on the supporters who remain afterward. Results shift with the seed, and less so
+with more supporters.
+
+A supporter is **worn out** if they have opted out, or if their interest is under half of what it was
+at the start. The report's "Worn out" counts, once each, everyone who's worn out at the end of any
+month of year 10.
+
+Each **fatigue test** runs the calendars again, with every group's fatigue at some percentage of what
+you assumed. The tests are multiples of the plan's own figures, so they can't expose a fatigue that's
+far too low. A fatigue of exactly 0 isn't varied at all, and the verdict ends by naming each such
+group. If every group's is 0, it says only who wins, and that no calendar is dependable.
+
+A **tipping point** is a fatigue at which the winner changes. It need not be the very nearest, since
+not every percentage is tried. Where calendars run close, luck can change the winner sooner, or between
+two tests that it wins. To try more, list them in `fatigue_tests`.
+
+A calendar is **dependable** only if the tests vary some group's fatigue, and it has the highest net
+income in them all, by more than luck would explain. A lead that could be luck is marked "(close)", and
+[Close leads](#close-leads) gives the rules for that.
+
+## Other ways to run it
+
+    out/goodwill --group "Loyal donors" examples/river-trust.json    # one group alone
+    out/goodwill --mix examples/river-trust.json    # a calendar for each group
+    out/goodwill --csv examples/river-trust.json    # each calendar month by month
+
+The command exits with 1 for a bad plan, 2 for a bad command line, an unknown group or an unreadable
+file, and 3 if output was lost.
+
+### One group
+`--group NAME` prints the report, or with `--csv` the CSV, for that group alone. Case doesn't matter.
+Its people and their luck are the ones that it has in the whole plan, so the groups add up to the
+whole. Leaders, close leads, tipping points and what's dependable are judged from that group alone,
+and the verdict names no other group.
+[The report on "Loyal donors"](examples/river-trust-loyal.txt) has a different winner:
+
+    Ten years of 2,500 invented supporters in "Loyal donors" (seed 1)
+    ...
+    With fatigue as assumed, "Every month" wins by 246,687.27.
+
+### A calendar for each group
+`--mix` chooses each group's calendar, with fatigue as assumed. Every group starts on the calendar
+that nets the most for the whole plan. It switches only to one that beats that one, in that group, by
+more than luck. If several do, it takes the one that nets it the most.
+[On the example](examples/river-trust-mix.txt), two groups switch:
+
+    NET INCOME BY GROUP  Every month     Quarterly  Year end only           Send
+    New donors            -39,948.78     43,526.78      47,298.12      Quarterly
+    Loyal donors          658,763.92    412,076.65     153,967.99    Every month
+    Monthly givers        808,783.62  1,175,945.96   1,362,060.93  Year end only
+    Each group keeps "Quarterly" unless another calendar beats it there by more than luck.
+
+The usual report follows, with one more calendar, "Best mix", which sends each group its choice. Here
+it nets 27% more than "Quarterly". It's chosen once, so a fatigue test or a tipping point shows how
+that same mix fares if the assumption is wrong. If no group switches, there's no "Best mix".
+
+**The mix is chosen and scored on the same invented people, which can flatter it, most of all with
+many small groups.** A group that switched by luck still counts its gain, in the fatigue tests too.
+Try other seeds, and trust the switches that stay. The report warns of this whenever it calls the mix
+dependable.
+
+With `--csv`, only the months are printed, with those of "Best mix" last. `--mix` can't be used with
+`--group`, and exits with 1 if the plan has its own calendar named "Best mix".
+
+### Month by month
+`--csv` prints a row for each calendar and month in place of the report, for a spreadsheet. Its
+`worn_out` is each month's own count. The file has no byte-order mark, so import it as UTF-8.
+
+## How long it takes
+On four cores, the example takes a second or two, and under a minute with a million supporters.
+
+**Many small groups are slow,** because each group of up to 4,000 is run several more times to measure
+its luck. 100,000 of the example's supporters took 39 s in 300 groups, and 5 s in 3.
+
 ## The model
 Everyone starts with an interest of 1. Their chances of giving, signing up and fixing a payment are
 multiplied by it, and their chances of opting out and canceling are divided by it. Each month:
@@ -179,8 +193,39 @@ Every calendar meets the same people with the same luck. No new donors are recru
 The formula for interest and the defaults in `assumptions` are invented. They weren't fitted to any
 charity's data.
 
+## Close leads
+A lead is **close**, and so could be luck, if any of these holds against some rival. The same rules
+judge each fatigue test, a group that's shown alone and a switch in a mix.
+- **It's within two standard deviations** of how much it varies from seed to seed. That's estimated
+  from the invented supporters, and from reruns of each group of up to 4,000 with new people.
+- **One major donor's luck often undoes it:** over a tenth of the reruns of the groups of four or
+  fewer would tie or overturn it.
+- **It could be one gift that never came.** The rival sends some group more appeals than the leader
+  does, and gets no gift from its appeals there in ten years, though the group's `response` or
+  `lapsed_response` is above 0. And the lead is no more than that group's `gift`.
+
+Apart from that last rule, a lead that owes nothing to chance is never close, however few people it
+comes from.
+
+**Some rare events can still be missed,** if they turn up in neither the plan nor its reruns. That can
+happen to a large monthly giver's sign-up, cancellation or unfixed payment, and to a major donor's
+opt-out. It can also happen to a rare gift that the last rule leaves out, because the rival sends no
+more appeals than the leader, or gets some other gift from that group, or trails by more than one
+`gift`.
+
+**Gifts that never came don't add up across groups,** since each group is judged alone. So never
+asking several small groups of prospects can be dependable, though it wouldn't be for any one of them.
+
+If your income hangs on a rare event in a group of over 1,000, and it's expected about once in ten
+years, split that group into groups of 1,000 or fewer, which are rerun more. With 5,000 prospects and
+one expected sign-up, never asking was dependable on 13 seeds in 30, and on none once they were split
+into five. That takes up to nine times as long. It isn't needed for a gift that the last rule covers.
+Nor does it help in a smaller group, or with an event that's unlikely to come even once, so judge
+those by hand.
+
 ## What's proved, and what's tested
-**Proved,** for every plan and every run that finishes:
+### Proved
+The compiler proves these rules for every plan, and every run that finishes.
 - **Opting out.** Someone who opts out stays opted out, is never contacted again, and costs nothing
   in any later month.
 - **Caps.** In any twelve months in a row, nobody gets more contacts than the lower of the charity's
@@ -206,7 +251,6 @@ charity's data.
 - **Thanking gifts.** Each thank-you that `thank_gifts` adds comes straight after an ask that the
   person said yes to, and no yes is thanked twice. Without the setting, none is added. Every yes is
   thanked, unless the person has opted out or a contact to them is counted as "Held back" that month.
-  That a gift of 0 is thanked is only tested.
 - **Net income,** for a year or for all ten, is what was raised less what was spent, to the cent.
   Calendars are ranked by it.
 - **Dependable.** The tests are the plan's own fatigue and all of `fatigue_tests`, and at least one
@@ -222,38 +266,43 @@ charity's data.
 
 With `--group`, "some group" and "every group" above mean that group alone.
 
-**What those proofs leave out,** and so rests on the tests below:
-- That a calendar's appeals and monthly asks go out at all, that each mailing goes to the right
-  people in the right months, and that "Held back" counts just the contacts that a cap stopped.
-- Who gives and how much, who opts out, cancels, lapses or is worn out, and what any contact does
-  to interest.
-- That a fatigue test scales anyone's fatigue rightly.
-- The three rules for a close lead, including the reruns. "More than luck" means more than the
-  program's own estimate.
-- That the command runs what its options ask for, and prints the results rightly. Of the report,
-  only the sentences on untested fatigue, the tipping points' percentages and the mix's warning are
-  proved.
-
-**Only tested:**
-- The amounts, the moves between states, the changes in interest, and whether a lead is close. They
-  are compared with a plain version of the model, on generated plans of 2 to 4 calendars and up to
-  200 supporters, at any fatigue. It shares the program's dice, which have tests of their own, and
-  both follow one reading of "The model" above.
-- The report and the CSV. Every figure and verdict that the command prints for such plans is
+### Only tested
+The proofs don't cover the things below, so those rest on tests. Many of the tests compare the program
+with a slow, plain version of the model, on generated plans of 2 to 4 calendars and up to 200
+supporters, at any fatigue. The two share their dice, which have tests of their own, and both follow
+one reading of "The model" above.
+- **What is sent.** The plain version checks that a calendar's appeals and monthly asks go out at all,
+  that each mailing goes to the right people in the right months, and that "Held back" counts just the
+  contacts that a cap stopped. Another test checks that a gift of 0 is thanked.
+- **What people do.** The plain version checks who gives and how much, who opts out, cancels, lapses or
+  is worn out, what each contact does to interest, and how a fatigue test scales anyone's fatigue.
+- **The three rules for a close lead.** In the proved rules, "more than luck" means more than the
+  program's own estimate. The plain version checks that estimate, also on a plan with a group of every
+  size. Other tests check exactly that each size of group counts once, however often it's rerun.
+- **Whether that estimate is a good one.** Tests show that a lead which owes nothing to chance isn't
+  close. With 1 to 12 major donors, they show that a lead is close under 1.25 standard deviations of
+  other seeds, and isn't over 3.25. Between those, the estimate's own luck can give either mark.
+- **Rare events.** Tests show that another seed seldom overturns a lead that isn't marked close, even if
+  it hangs on one major donor's gift, sign-up, cancellation, failed payment or opt-out. They try groups
+  of up to 1,500, with an event that's expected 0.3 to 2 times in ten years, and up to 30 people with a
+  gift whose chance is 5% to 95%. It can fail for a rarer event or a larger group, as "Close leads" says.
+- **Fairness.** Tests check that calendars get the same luck, that a calendar's figures don't depend on
+  its rivals or on whether they thank gifts, and that the report is the same on any number of cores.
+- **What is printed.** Of the report's text, only the sentences on untested fatigue, the tipping points'
+  percentages and the two warnings are proved. Every figure and verdict in the report and the CSV is
   compared with the plain version's, with `--group`, with `--mix` and with neither.
-- That a lead which owes nothing to chance isn't close, on generated plans. And that, with 1 to 12
-  major donors, a lead is close under 1.25 standard deviations of other seeds, and isn't over 3.25.
-  Between those, the estimate's own luck can give either mark.
-- That another seed seldom overturns a lead that isn't marked close, even if it hangs on one major
-  donor's gift, sign-up, cancellation, failed payment or opt-out. That's tried on groups of up to
-  1,500, with an event that's expected 0.3 to 2 times in ten years, and on up to 30 people with a
-  gift whose chance is 5% to 95%. It can fail for a rarer event or a larger group, as "Close leads"
-  says.
-- That a calendar without `thank_gifts` has the figures that it had before there was such a setting,
-  and that a calendar's figures don't depend on whether its rivals have it.
-- That calendars get the same luck, and that the report is the same on any number of cores.
-- Reading a plan and the options, finding a group by its name, the exit codes, and that the largest
-  plans run.
+- **The command itself.** Tests cover reading a plan and the options, finding a group by its name, the
+  exit codes, and running the largest plans.
 
-**Checked at run time:** the ranges of a plan's values, as it's read, and overflow and indexes. A
-total that overflowed would stop the program, and not be printed.
+### Checked as it runs
+The ranges of a plan's values are checked as it's read. Overflow and indexes are checked too, so a
+total that overflowed would stop the program, and wouldn't be printed.
+
+## Changing the program
+[NOTES.md](NOTES.md) lists the rules that must always hold, and the finer ones that this page leaves
+out. `stet prove` checks the proofs, and `stet test --scripts` runs all the tests.
+
+In src/, supporter.stet has one person's month, simulation.stet adds everyone up, and noise.stet has
+the rules for a close lead. study.stet runs the fatigue tests, mix.stet chooses a mix, and report.stet
+words the results. The plain version is model.tests. Tests build their plans with samples.tests or
+random_plans.tests, and run the command with command.tests.
