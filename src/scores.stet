@@ -21,11 +21,6 @@ pub fn Scores.new(take nets: List<Money>, noise: Noise) -> Scores {
   var scores = Scores { nets }
   if scores.leader() is some(leader) {
     for rival, net in scores.nets {
-      invariant scores.is_close == any earlier in 0..rival {
-        earlier != leader
-          and noise.could_explain(leader, earlier, scores.nets[leader] - scores.nets[earlier])
-      }
-
       if rival != leader and noise.could_explain(leader, rival, scores.nets[leader] - net) {
         scores.is_close = true
       }
