@@ -259,16 +259,31 @@ inline fn Supporter.send_mailings(edit self, month: Month, schedule: Schedule, e
       @is_thanked(old self, due, books.held_back - old books.held_back)
     }
 
-    contact = contact_for(mailing)
-    turn = turn_of(contact, earlier: mailings[..at].count(earlier => earlier == mailing))
-    if mailing == :thank_you {
-      @thank(month, turn, edit books)
-    } else if @contact(contact, month, turn, edit books) {
-      said_yes = @answer(mailing, month, turn, edit books)
-      @tire(contact)  // An ask costs later, and not in its own answer.
-      if said_yes and schedule.thank_gifts { @thank_for_yes(month, turn, edit books) }
+    // Each kind has its own arm, so that its inlined code needn't look the kind up.
+    repeats = mailings[..at].count(earlier => earlier == mailing)
+    match mailing {
+      :appeal => @ask(:appeal, month, repeats, schedule, edit books)
+      :monthly_ask => @ask(:monthly_ask, month, repeats, schedule, edit books)
+      :thank_you => @thank(month, turn_of(:thank_you, repeats), edit books)
     }
   }
+}
+
+// Sends an appeal or a monthly ask, unless they've opted out or reached their cap.
+inline fn Supporter.ask(
+  edit self,
+  mailing: MailingKind,
+  month: Month,
+  repeats: Int,
+  schedule: Schedule,
+  edit books: Books,
+) {
+  contact = contact_for(mailing)
+  turn = turn_of(contact, repeats)
+  if not @contact(contact, month, turn, edit books) { return }
+  said_yes = @answer(mailing, month, turn, edit books)
+  @tire(contact)  // An ask costs later, and not in its own answer.
+  if said_yes and schedule.thank_gifts { @thank_for_yes(month, turn, edit books) }
 }
 
 inline fn Supporter.lapse_if_idle(edit self, month: Month) {
